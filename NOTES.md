@@ -1,0 +1,14 @@
+# Notes
+
+## Open questions
+- **What are the real line's numbers?** SPEC.md gives no zone lengths, colors, cleaning gaps or baking curve. The ones in README.md are made up to be plausible, and should be replaced with the factory's before anyone plans by them.
+- **Should the line run by the wall clock?** It doesn't. Time passes only when a caller asks, so that a scheduler can play a whole shift at once and always get the same answer.
+- **Should the line outlive a restart, or ask who is calling?** SPEC.md asks for neither. A restart begins with an empty line, and anyone who can connect may run it.
+
+## Rules that must always hold
+1. A new color never reaches the booth before enough empty hooks have passed for cleaning.
+2. A panel is judged on the heat it actually received, including during stops.
+3. Panels come off in exactly the order they were hung, each one once, in the color it was loaded for.
+4. A color change costs only its cleaning gap: no other hook leaves empty while a panel waits.
+5. A stopped chain moves nothing.
+6. A panel is called good only if nothing spoiled it, and a spoiled one comes with every reason.
