@@ -1,0 +1,43 @@
+// Handles one connection: it reads each line, parses it, and sends the reply.
+import net
+import tasks
+import server/listener
+import ./protocol
+import ./replies
+
+const max_line_size = 256
+
+pub const options: listener.Options = listener.Options {
+  shutdown_timeout: 4s,
+  files_per_connection: 0,
+  limits: tasks.Limits { cpu: :per_slice(10s), memory: 1 << 20 },
+}
+
+pub fn handle_connection(edit connection: listener.Connection) {
+  loop {
+    connection.mark_idle()  // A shutdown doesn't wait for a connection that is between requests.
+    text = connection.read_line(max_line_size)
+    request = protocol.parse(text) catch error {
+      match error {
+        // This closes the connection, since the caller may be speaking some other protocol.
+        :unknown_command => return connection.send("ERR unknown_command\n")
+        :bad_arguments(usage) => connection.send("ERR usage {usage}\n")
+      }
+
+      continue
+    }
+
+    match request {
+      :colors => connection.send(replies.palette())
+    }
+  }
+}
+
+// The listener calls this whenever a connection ends, unless handle_connection returned normally.
+pub fn send_goodbye(socket: net.Conn, reason: listener.EndReason) {
+  match reason {
+    :full => _ = Net.write(socket, "ERR server_full\n")
+    :too_long => _ = Net.write(socket, "ERR line_too_long\n")
+    :draining | :idle | :stopped(_) | :closed | :aborted => {}
+  }
+}
