@@ -1,0 +1,90 @@
+// The chain, and the panels that hang from it. A panel stays on its hook, so one count of the
+// chain's moves says where they all are.
+import ./booth { Booth }
+import ./colors { Color, cleaning_hooks }
+import ./layout { booth_position, unloading_position }
+import ./panel { Panel }
+
+pub type Chain {
+  pub readonly moves: Size = 0,
+  pub readonly panels: List<Panel> = [],  // The first is the next to come off.
+  pub readonly finished: Size = 0,        // how many panels have come off
+  pub readonly booth: Booth = Booth.new(),
+}
+  claim every panel in @panels { 0 <= @moves - panel.hook < unloading_position }
+  claim every i, panel in @panels { panel.number == @finished + i + 1 }
+  // Any two panels are far enough apart to clean the booth between them.
+  claim every j, later in @panels {
+    every i in 0..j {
+      later.hook - @panels[i].hook > cleaning_hooks(@panels[i].color, later.color)
+    }
+  }
+  // The booth will be clean for each panel that's on its way there.
+  claim if @booth.color is some(last) {
+    every panel in @panels {
+      spec hooks_to_go = booth_position - (@moves - panel.hook)
+      if hooks_to_go > 0 {
+        @booth.empty_hooks + hooks_to_go > cleaning_hooks(last, panel.color)
+      }
+    }
+  }
+
+pub fn Chain.new() -> Chain { Chain {} }
+
+pub fn Chain.position_of(self, panel: Panel) -> Int { @moves - panel.hook }
+
+// How many panels have ever been hung.
+pub fn Chain.hung(self) -> Int { @finished + @panels.size }
+
+// Whether the hook at the loading station is free, and far enough behind the last panel.
+pub fn Chain.can_hang(self, color: Color) -> Bool {
+  last = @panels.last() else return true
+  @position_of(last) > cleaning_hooks(last.color, color)
+}
+
+// Hangs a panel at the loading station, unless that hook has to stay as it is.
+pub fn Chain.try_hang(edit self, color: Color) -> Bool {
+  claim result == (old self).can_hang(color)
+
+  if not @can_hang(color) { return false }
+  @panels.push(Panel { number: @hung() + 1, color, hook: @moves })
+  true
+}
+
+// Moves every hook one position on, and returns the panel that comes off, if there is one.
+pub fn Chain.advance(edit self) -> Panel? {
+  claim @moves == old @moves + 1
+
+  // **Order.** Only the panel that has hung the longest can come off, and the others all stay.
+  claim if result is some(panel) {
+    old @panels == [panel] + @panels and @position_of(panel) == unloading_position
+  } else {
+    @panels == old @panels
+  }
+
+  // The booth is clean for the panel that enters it, and only counts hooks that are really empty.
+  claim every panel in @panels {
+    if @position_of(panel) == booth_position {
+      (old @booth).is_clean_for(panel.color)
+        and @booth.color == panel.color
+        and @booth.empty_hooks == 0
+    }
+  }
+
+  claim if not @panels.any(panel => @position_of(panel) == booth_position) {
+    @booth.color == old @booth.color and @booth.empty_hooks == old @booth.empty_hooks + 1
+  }
+
+  @moves += 1
+  moves = @moves
+  if @panels.first_where(panel => moves - panel.hook == booth_position) is some(entering) {
+    @booth.spray(entering.color)
+  } else {
+    @booth.pass_empty_hook()
+  }
+
+  first = @panels.first() else return none
+  if moves - first.hook < unloading_position { return none }
+  @finished += 1
+  @panels.remove(0)
+}
