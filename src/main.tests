@@ -1,4 +1,5 @@
 // These tests run the real main on a simulated network and clock.
+import tasks
 import server/scenarios { checkpoint, send_sigterm, write_bytes }
 
 fn with_server(scenario: fn()) {
@@ -21,6 +22,38 @@ test "COLORS lists what each change of color costs" with scenarios {
       color=blue overbaked_at=160 to_white=9 to_silver=7 to_red=5 to_blue=0 to_black=3
       color=black overbaked_at=200 to_white=11 to_silver=9 to_red=7 to_blue=5 to_black=0
       """
+  })
+}
+
+test "callers share one line" with scenarios {
+  with_server(() => {
+    expect send("a", "LOAD 2 black") == "OK first=1 last=2"
+    expect send("b", "load 3 White") == "OK first=3 last=5"
+    expect send("a", "RUN 1230") == "OK time=1230 finished=2"
+    expect send("b", "STATUS")
+      == "OK time=1230 speed=4 booth=white waiting=0 hanging=3 gap_hooks=11"
+  })
+}
+
+// With `only: []` there are no faults, and just the order of the server's tasks changes.
+test "callers that load at once get different panels, until the queue is full" with scenarios {
+  with_server(() => {
+    replies =
+      simulate(only: [], () => tasks.map_index(3, i => send("caller-{i}", "LOAD 10000 red")))
+    expect replies.sorted()
+      == ["ERR queue_full", "OK first=1 last=10000", "OK first=10001 last=20000"]
+  })
+}
+
+test "a number out of range or an unknown color is refused" with scenarios {
+  with_server(() => {
+    for arguments in ["0 red", "20001 red", "-1 red", "99999999999999999999 red", "1 mauve", "1"] {
+      expect send("a", "LOAD {arguments}") == "ERR usage LOAD <1-20000> <color>"
+    }
+
+    for seconds in ["0", "86401", "1.5"] {
+      expect send("a", "RUN {seconds}") == "ERR usage RUN <1-86400>"
+    }
   })
 }
 

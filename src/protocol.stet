@@ -1,6 +1,10 @@
 // Parses a line into a request.
+import ./colors { Color }
+import ./line { PanelCount, RunSeconds }
 
-pub type Request = colors
+pub type Request = change(Command) | read(Query)
+pub type Command = load(PanelCount, Color) | run(RunSeconds)
+pub type Query = colors | status
 
 pub type ParseError = unknown_command | bad_arguments(usage: Text)
 
@@ -12,12 +16,21 @@ pub fn parse(line: [u8]) -> Request fails ParseError {
 }
 
 table Verb | usage: Str {
+  load     | "LOAD <1-20000> <color>"
+  run      | "RUN <1-86400>"
+  status   | "STATUS"
   colors   | "COLORS"
 }
 
 fn parse_arguments(verb: Verb, arguments: [Str]) -> Request? {
   match (verb, arguments) {
-    (:colors, []) => :colors
+    (:load, [count, color]) =>
+      :change(:load(try PanelCount.of(try number(count)), try Color.from_name(color)))
+    (:run, [seconds]) => :change(:run(try RunSeconds.of(try number(seconds))))
+    (:status, []) => :read(:status)
+    (:colors, []) => :read(:colors)
     else => none
   }
 }
+
+fn number(word: Str) -> Int? { Int.of(try word.parse_digits(10)) }

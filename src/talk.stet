@@ -1,9 +1,12 @@
 // Handles one connection: it reads each line, parses it, and sends the reply.
 import net
+import shared_state
 import tasks
 import server/listener
-import ./protocol
-import ./replies
+import ./commands
+import ./plant { Shared }
+import ./protocol { Request }
+import ./queries
 
 const max_line_size = 256
 
@@ -27,9 +30,16 @@ pub fn handle_connection(edit connection: listener.Connection) {
       continue
     }
 
-    match request {
-      :colors => connection.send(replies.palette())
-    }
+    reply = respond(request) catch refusal { "ERR {refusal.name}\n" }
+    connection.send(reply)
+  }
+}
+
+fn respond(request: Request) -> Text {
+  match request {
+    :change(command) =>
+      shared_state.change(Shared, (live, _) => commands.carry_out(edit live, command))
+    :read(query) => shared_state.read(Shared, live => queries.answer(live, query))
   }
 }
 

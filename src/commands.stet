@@ -1,0 +1,17 @@
+// The requests that change a plant. Each returns its reply.
+import ./line { Refusal }
+import ./plant { Plant }
+import ./protocol { Command }
+
+pub fn carry_out(edit plant: Plant, command: Command) -> Text fails Refusal {
+  match command {
+    :load(count, color) => {
+      first = plant.line.load(count, color)
+      "OK first={first} last={first + count - 1}\n"
+    }
+    :run(seconds) => {
+      finished = plant.line.run(seconds)
+      "OK time={plant.line.clock} finished={finished.size}\n"
+    }
+  }
+}

@@ -1,0 +1,77 @@
+// The whole line: its clock, its controls, and the panels that wait to be hung. Nothing here reads
+// a real clock, so the same commands always give the same results.
+import ./chain { Chain }
+import ./colors { Color }
+import ./panel { Panel }
+
+pub const max_waiting = 20_000
+pub const max_run_seconds = 24 * 60 * 60
+
+pub type Speed = Int where 1 <= it <= 10  // hooks a minute
+pub type PanelCount = Int where 1 <= it <= max_waiting
+pub type RunSeconds = Int where 1 <= it <= max_run_seconds
+
+pub type Refusal = queue_full
+
+// How far the chain has traveled since its last move, in sixtieths of a hook.
+type Travel = Int where 0 <= it < 60
+
+pub type Line {
+  pub readonly clock: Size = 0,  // in seconds
+  pub readonly speed: Speed = 4,
+  pub readonly travel: Travel = 0,
+  pub readonly chain: Chain = Chain.new(),
+  pub readonly waiting: Deque<Color> = Deque(),
+  pub readonly gap_hooks: Size = 0,  // how many hooks left empty while a panel was waiting
+  // The color of every panel that was ever loaded, in order.
+  pub readonly loaded: ProofOnly<List<Color>> = proof_only([]),
+}
+  claim @waiting.size <= max_waiting
+  // No panel is lost or made up, and each has the color that it was loaded for.
+  claim @loaded.size == @chain.finished + @chain.panels.size + @waiting.size
+  claim every i, panel in @chain.panels { panel.color == @loaded[@chain.finished + i] }
+  claim every i in 0..@waiting.size {
+    @waiting[i] == @loaded[@chain.finished + @chain.panels.size + i]
+  }
+
+pub fn Line.new() -> Line { Line {} }
+
+// Puts panels at the back of the queue, and returns the number that the first of them will have.
+pub fn Line.load(edit self, count: PanelCount, color: Color) -> Int fails Refusal {
+  claim succeeds == (old @waiting.size + count <= max_waiting)
+  claim if fails { identical(self, old self) }
+  claim if succeeds {
+    result == old @loaded.size + 1 and @loaded == old @loaded + List.filled(count, color)
+  }
+
+  if @waiting.size + count > max_waiting { fail Refusal.queue_full }
+  first = @chain.hung() + @waiting.size + 1
+  for _ in 0..count { @waiting.push_back(color) }
+  @loaded = proof_only(@loaded + List.filled(count, color))
+  first
+}
+
+// Lets time pass, and returns the panels that came off.
+pub fn Line.run(edit self, seconds: RunSeconds) -> List<Panel> {
+  var finished = List<Panel>()
+  for _ in 0..seconds {
+    if @tick() is some(panel) { finished.push(panel) }
+  }
+
+  finished
+}
+
+// Lets one second pass, and returns the panel that came off, if there is one.
+fn Line.tick(edit self) -> Panel? {
+  @clock += 1
+  travel = @travel + @speed
+  @travel = travel % 60
+  if travel < 60 { return none }
+
+  finished = @chain.advance()
+  if @waiting.first() is some(color) {
+    if @chain.try_hang(color) { @waiting.pop_front() } else { @gap_hooks += 1 }
+  }
+
+  finished
+}

@@ -1,0 +1,22 @@
+test "a panel is hung on the next hook, and takes twenty minutes to go round" {
+  var line = Line.new()
+  expect line.load(1, :white) == 1
+  expect line.run(15 + 1199).is_empty()
+  expect line.run(1).map(panel => panel.number) == [1]
+}
+
+test "only hooks that leave empty while a panel waits are a cost" {
+  var line = Line.new()
+  _ = line.load(1, :black)
+  _ = line.run(5 * 15)
+  _ = line.load(1, :white)
+  _ = line.run(3600)
+  expect line.gap_hooks == 11 - 4
+}
+
+test "a load that doesn't fit is refused whole" {
+  var line = Line.new()
+  expect line.load(max_waiting - 1, :red) == 1
+  expect line.load(2, :red) fails :queue_full
+  expect line.load(1, :red) == max_waiting
+}
