@@ -2,15 +2,33 @@
 // chain's moves says where they all are.
 import ./booth { Booth }
 import ./colors { Color, cleaning_hooks }
-import ./layout { booth_position, unloading_position }
+import ./layout { booth_position, unloading_position, zone_at }
+import ./oven { Temperature, heat_per_second }
 import ./panel { Panel }
+
+// How things stood for one second of the line's life.
+pub data Second { moves: Size, temperature: Temperature }
+
+// The heat that the oven has given to a hook, worked out from the history alone.
+pub spec fn heat_received(history: [Second], hook: Int) -> Int {
+  // Nothing heats a hook that hasn't left the loading station.
+  claim if history.all(second => second.moves <= hook) { result == 0 }
+
+  last = history.last() else return 0
+  earlier = heat_received(history[..history.size - 1], hook)
+  if 32 <= last.moves - hook <= 71 { earlier + heat_per_second(last.temperature) } else { earlier }
+}
 
 pub type Chain {
   pub readonly moves: Size = 0,
   pub readonly panels: List<Panel> = [],  // The first is the next to come off.
   pub readonly finished: Size = 0,        // how many panels have come off
   pub readonly booth: Booth = Booth.new(),
+  pub readonly history: ProofOnly<List<Second>> = proof_only([]),
 }
+  // **Heat.** A panel's heat is all that it has received, whether the chain moved or not.
+  claim every panel in @panels { panel.exposure.heat == heat_received(@history, panel.hook) }
+  claim every second in @history { second.moves <= @moves }
   claim every panel in @panels { 0 <= @moves - panel.hook < unloading_position }
   claim every i, panel in @panels { panel.number == @finished + i + 1 }
   // Any two panels are far enough apart to clean the booth between them.
@@ -49,6 +67,24 @@ pub fn Chain.try_hang(edit self, color: Color) -> Bool {
   if not @can_hang(color) { return false }
   @panels.push(Panel { number: @hung() + 1, color, hook: @moves })
   true
+}
+
+// Lets one second act on every panel, where it hangs.
+pub fn Chain.expose(edit self, temperature: Temperature) {
+  claim @history == old @history + [Second { moves: @moves, temperature }]
+
+  // Nothing but their exposure changes.
+  claim @moves == old @moves and @finished == old @finished and @panels.size == old @panels.size
+  claim every i, panel in @panels {
+    panel == Panel { ..old @panels[i], exposure: panel.exposure }
+  }
+
+  moves = @moves
+  for edit panel in @panels {
+    panel.exposure.add_second(zone_at(moves - panel.hook), temperature)
+  }
+
+  @history = proof_only(@history + [Second { moves, temperature }])
 }
 
 // Moves every hook one position on, and returns the panel that comes off, if there is one.

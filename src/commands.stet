@@ -11,7 +11,8 @@ pub fn carry_out(edit plant: Plant, command: Command) -> Text fails Refusal {
     }
     :run(seconds) => {
       finished = plant.line.run(seconds)
-      "OK time={plant.line.clock} finished={finished.size}\n"
+      good = finished.count(panel => panel.defects().is_empty())
+      "OK time={plant.line.clock} good={good} spoiled={finished.size - good}\n"
     }
   }
 }

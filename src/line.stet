@@ -1,7 +1,8 @@
 // The whole line: its clock, its controls, and the panels that wait to be hung. Nothing here reads
 // a real clock, so the same commands always give the same results.
-import ./chain { Chain }
+import ./chain { Chain, Second, heat_received }
 import ./colors { Color }
+import ./oven { Oven }
 import ./panel { Panel }
 
 pub const max_waiting = 20_000
@@ -20,6 +21,7 @@ pub type Line {
   pub readonly clock: Size = 0,  // in seconds
   pub readonly speed: Speed = 4,
   pub readonly travel: Travel = 0,
+  pub readonly oven: Oven = Oven.new(),
   pub readonly chain: Chain = Chain.new(),
   pub readonly waiting: Deque<Color> = Deque(),
   pub readonly gap_hooks: Size = 0,  // how many hooks left empty while a panel was waiting
@@ -27,6 +29,8 @@ pub type Line {
   pub readonly loaded: ProofOnly<List<Color>> = proof_only([]),
 }
   claim @waiting.size <= max_waiting
+  // No second passes without acting on the panels.
+  claim @chain.history.size == @clock
   // No panel is lost or made up, and each has the color that it was loaded for.
   claim @loaded.size == @chain.finished + @chain.panels.size + @waiting.size
   claim every i, panel in @chain.panels { panel.color == @loaded[@chain.finished + i] }
@@ -63,6 +67,14 @@ pub fn Line.run(edit self, seconds: RunSeconds) -> List<Panel> {
 
 // Lets one second pass, and returns the panel that came off, if there is one.
 fn Line.tick(edit self) -> Panel? {
+  // The panels get the heat that the oven really has, and one that comes off carries all of it.
+  claim @chain.history
+    == old @chain.history + [Second { moves: old @chain.moves, temperature: old @oven.temperature }]
+  claim if result is some(panel) {
+    panel.exposure.heat == heat_received(@chain.history, panel.hook)
+  }
+
+  @chain.expose(@oven.temperature)
   @clock += 1
   travel = @travel + @speed
   @travel = travel % 60

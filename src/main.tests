@@ -29,7 +29,7 @@ test "callers share one line" with scenarios {
   with_server(() => {
     expect send("a", "LOAD 2 black") == "OK first=1 last=2"
     expect send("b", "load 3 White") == "OK first=3 last=5"
-    expect send("a", "RUN 1230") == "OK time=1230 finished=2"
+    expect send("a", "RUN 1230") == "OK time=1230 good=2 spoiled=0"
     expect send("b", "STATUS")
       == "OK time=1230 speed=4 booth=white waiting=0 hanging=3 gap_hooks=11"
   })

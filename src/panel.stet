@@ -1,8 +1,75 @@
-// One panel, from the moment that it's hung.
+// One panel, from the moment that it's hung: what it goes through, and how it's judged.
 import ./colors { Color }
+import ./layout { Zone }
+import ./oven { Temperature, full_bake, heat_per_second }
 
 pub data Panel {
   number: Int,  // Panels count from 1, in the order they were hung.
   color: Color,
   hook: Int,  // How many moves the chain had made when this panel was hung.
+  exposure: Exposure = Exposure {},
+}
+
+// The seconds that a panel has spent in each zone that can harm it, and the heat it has received.
+pub data Exposure {
+  wash: Size = 0,
+  dryer: Size = 0,
+  booth: Size = 0,
+  flash_off: Size = 0,
+  oven: Size = 0,
+  heat: Size = 0,
+}
+
+pub fn Exposure.add_second(edit self, zone: Zone, temperature: Temperature) {
+  match zone {
+    :loading | :cooling => {}
+    :wash => @wash += 1
+    :dryer => @dryer += 1
+    :booth => @booth += 1
+    :flash_off => @flash_off += 1
+    :oven => {
+      @oven += 1
+      @heat += heat_per_second(temperature)
+    }
+  }
+}
+
+// Rounded down, so that it's under a limit exactly when the true figure is.
+pub fn Exposure.bake_percent(self) -> Int { @heat * 100 / full_bake }
+
+// The ways to spoil a panel, in the order that it meets them.
+pub type Defect = dirty | etched | wet | runs | blistered | dusty | underbaked | overbaked
+
+fn Panel.has_defect(self, defect: Defect) -> Bool {
+  match defect {
+    :dirty => @exposure.wash < 50
+    :etched => @exposure.wash > 600
+    :wet => @exposure.dryer < 80
+    :runs => @exposure.booth > 90
+    :blistered => @exposure.flash_off < 120
+    :dusty => @exposure.flash_off > 900
+    :underbaked => @exposure.bake_percent() < 90
+    :overbaked => @exposure.bake_percent() >= @color.overbaked_at
+  }
+}
+
+// Judges a panel that has come off the line. It's good if this is empty.
+pub fn Panel.defects(self) -> List<Defect> {
+  spec is_underbaked = 10 * @exposure.heat < 9 * full_bake
+  spec is_overbaked = 100 * @exposure.heat >= @color.overbaked_at * full_bake
+
+  // **Judging.** Every reason is given, and the bake is judged on the exact heat.
+  claim every defect: Defect { result.has(defect) == @has_defect(defect) }
+  claim result.has(:underbaked) == is_underbaked and result.has(:overbaked) == is_overbaked
+
+  // No bad panel is shipped, and no good one is scrapped.
+  claim result.is_empty()
+    == (50 <= @exposure.wash <= 600
+      and @exposure.dryer >= 80
+      and @exposure.booth <= 90
+      and 120 <= @exposure.flash_off <= 900
+      and not is_underbaked
+      and not is_overbaked)
+
+  Defect.all.filter(defect => @has_defect(defect))
 }

@@ -1,0 +1,29 @@
+// The oven, and how fast it bakes paint.
+
+pub type Temperature = Int where 20 <= it <= 220  // in °C
+
+// The heat that bakes a panel 100%, which is ten minutes at 180 °C.
+pub const full_bake = 48_000
+
+// The heat that a panel receives in one second. Paint doesn't bake at 120 °C or less, and from
+// 140 °C on, it bakes twice as fast for every 20 °C.
+pub fn heat_per_second(temperature: Temperature) -> Size {
+  match temperature {
+    ..=120 => 0
+    121..=160 => temperature - 120
+    161..=180 => 40 + 2 * (temperature - 160)
+    181..=200 => 80 + 4 * (temperature - 180)
+    else => 160 + 8 * (temperature - 200)
+  }
+}
+
+claim 600 * heat_per_second(180) == full_bake
+
+pub proof fn hotter_bakes_faster(cooler: Temperature, hotter: Temperature) {
+  require cooler < hotter and hotter > 120
+  claim heat_per_second(cooler) < heat_per_second(hotter)
+}
+
+pub type Oven { pub readonly temperature: Temperature = 180 }
+
+pub fn Oven.new() -> Oven { Oven {} }
