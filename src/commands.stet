@@ -1,7 +1,7 @@
 // The requests that change a plant. Each returns its reply.
-import ./line { Refusal }
 import ./plant { Plant }
 import ./protocol { Command }
+import ./refusal { Refusal }
 
 pub fn carry_out(edit plant: Plant, command: Command) -> Text fails Refusal {
   match command {
@@ -10,9 +10,9 @@ pub fn carry_out(edit plant: Plant, command: Command) -> Text fails Refusal {
       "OK first={first} last={first + count - 1}\n"
     }
     :run(seconds) => {
-      finished = plant.line.run(seconds)
-      good = finished.count(panel => panel.defects().is_empty())
-      "OK time={plant.line.clock} good={good} spoiled={finished.size - good}\n"
+      reports = plant.line.run(seconds)
+      spoiled = plant.record(reports)
+      "OK time={plant.line.clock} good={reports.size - spoiled} spoiled={spoiled}\n"
     }
   }
 }

@@ -4,6 +4,7 @@ import ./chain { Chain, Second, heat_received }
 import ./colors { Color }
 import ./oven { Oven }
 import ./panel { Panel }
+import ./refusal { Refusal }
 
 pub const max_waiting = 20_000
 pub const max_run_seconds = 24 * 60 * 60
@@ -12,7 +13,8 @@ pub type Speed = Int where 1 <= it <= 10  // hooks a minute
 pub type PanelCount = Int where 1 <= it <= max_waiting
 pub type RunSeconds = Int where 1 <= it <= max_run_seconds
 
-pub type Refusal = queue_full
+// A panel that has come off the line, and the time when it did.
+pub data Report { panel: Panel, time: Size }
 
 // How far the chain has traveled since its last move, in sixtieths of a hook.
 type Travel = Int where 0 <= it < 60
@@ -56,10 +58,21 @@ pub fn Line.load(edit self, count: PanelCount, color: Color) -> Int fails Refusa
 }
 
 // Lets time pass, and returns the panels that came off.
-pub fn Line.run(edit self, seconds: RunSeconds) -> List<Panel> {
-  var finished = List<Panel>()
+pub fn Line.run(edit self, seconds: RunSeconds) -> List<Report> {
+  claim @clock == old @clock + seconds
+
+  // **Order.** Every panel that came off is reported once, in its turn and in its own color.
+  claim result.size == @chain.finished - old @chain.finished
+  claim every i, report in result {
+    report.panel.number == old @chain.finished + i + 1
+      and report.panel.color == @loaded[old @chain.finished + i]
+  }
+
+  claim @loaded == old @loaded
+
+  var finished = List<Report>()
   for _ in 0..seconds {
-    if @tick() is some(panel) { finished.push(panel) }
+    if @tick() is some(panel) { finished.push(Report { panel, time: @clock }) }
   }
 
   finished

@@ -31,7 +31,38 @@ test "callers share one line" with scenarios {
     expect send("b", "load 3 White") == "OK first=3 last=5"
     expect send("a", "RUN 1230") == "OK time=1230 good=2 spoiled=0"
     expect send("b", "STATUS")
-      == "OK time=1230 speed=4 booth=white waiting=0 hanging=3 gap_hooks=11"
+      == "OK time=1230 speed=4 booth=white waiting=0 hanging=3 gap_hooks=11 good=2 spoiled=0"
+  })
+}
+
+test "a panel can be followed from the queue to its report" with scenarios {
+  with_server(() => {
+    expect send("a", "PANEL 1") == "ERR no_such_panel"
+    _ = send("a", "LOAD 2 red")
+    expect send("a", "PANEL 2") == "OK panel=2 color=red state=waiting ahead=1"
+
+    _ = send("a", "RUN 555")
+    first = "panel=1 color=red state=hanging position=36 zone=oven wash=120 dryer=150 booth=15 flash_off=180 oven=60 bake=10"
+    second = "panel=2 color=red state=hanging position=35 zone=oven wash=120 dryer=150 booth=15 flash_off=180 oven=45 bake=7"
+    expect send("a", "PANEL 2") == "OK {second}"
+    expect send("a", "CHAIN") == "OK lines=2\n{first}\n{second}"
+    expect send("a", "RESULTS 1") == "OK lines=0"
+
+    _ = send("a", "RUN 660")
+    report = "panel=1 color=red state=good time=1215 wash=120 dryer=150 booth=15 flash_off=180 oven=600 bake=100"
+    expect send("a", "PANEL 1") == "OK {report}"
+    expect send("a", "RESULTS 1") == "OK lines=1\n{report}"
+    expect send("a", "PANEL 3") == "ERR no_such_panel"
+    expect send("a", "PANEL {Int.max_value()}") == "ERR no_such_panel"
+    expect send("a", "PANEL 0") == "ERR usage PANEL <number>"
+  })
+}
+
+test "RESULTS comes a page at a time" with scenarios {
+  with_server(() => {
+    _ = send("a", "LOAD 252 blue\nRUN 5000")
+    expect send("a", "RESULTS 1").starts_with("OK lines=250\npanel=1 ")
+    expect send("a", "RESULTS 251").starts_with("OK lines=2\npanel=251 ")
   })
 }
 

@@ -4,7 +4,8 @@ import ./line { PanelCount, RunSeconds }
 
 pub type Request = change(Command) | read(Query)
 pub type Command = load(PanelCount, Color) | run(RunSeconds)
-pub type Query = colors | status
+pub type Query = colors | status | chain | panel(PanelNumber) | results(first: PanelNumber)
+pub type PanelNumber = Int where it >= 1
 
 pub type ParseError = unknown_command | bad_arguments(usage: Text)
 
@@ -19,6 +20,9 @@ table Verb | usage: Str {
   load     | "LOAD <1-20000> <color>"
   run      | "RUN <1-86400>"
   status   | "STATUS"
+  chain    | "CHAIN"
+  panel    | "PANEL <number>"
+  results  | "RESULTS <first number>"
   colors   | "COLORS"
 }
 
@@ -28,6 +32,9 @@ fn parse_arguments(verb: Verb, arguments: [Str]) -> Request? {
       :change(:load(try PanelCount.of(try number(count)), try Color.from_name(color)))
     (:run, [seconds]) => :change(:run(try RunSeconds.of(try number(seconds))))
     (:status, []) => :read(:status)
+    (:chain, []) => :read(:chain)
+    (:panel, [panel]) => :read(:panel(try PanelNumber.of(try number(panel))))
+    (:results, [first]) => :read(:results(try PanelNumber.of(try number(first))))
     (:colors, []) => :read(:colors)
     else => none
   }

@@ -13,7 +13,7 @@ const max_line_size = 256
 pub const options: listener.Options = listener.Options {
   shutdown_timeout: 4s,
   files_per_connection: 0,
-  limits: tasks.Limits { cpu: :per_slice(10s), memory: 1 << 20 },
+  limits: tasks.Limits { cpu: :per_slice(10s), memory: 16 << 20 },
 }
 
 pub fn handle_connection(edit connection: listener.Connection) {
@@ -30,7 +30,7 @@ pub fn handle_connection(edit connection: listener.Connection) {
       continue
     }
 
-    reply = respond(request) catch refusal { "ERR {refusal.name}\n" }
+    reply = respond(request) catch refusal { refusal.reply() }
     connection.send(reply)
   }
 }

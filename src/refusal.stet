@@ -1,0 +1,14 @@
+// Why a request wasn't carried out. A refused request changes nothing.
+
+pub type Refusal =
+  | queue_full              // The panels don't all fit in the queue.
+  | no_such_panel           // No panel with that number has been loaded.
+  | forgotten(oldest: Int)  // That report is no longer kept.
+
+pub fn Refusal.reply(self) -> Text {
+  match self {
+    :queue_full => "ERR queue_full\n"
+    :no_such_panel => "ERR no_such_panel\n"
+    :forgotten(oldest) => "ERR forgotten oldest={oldest}\n"
+  }
+}
