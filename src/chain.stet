@@ -56,6 +56,10 @@ pub fn Chain.hung(self) -> Int { @finished + @panels.size }
 
 // Whether the hook at the loading station is free, and far enough behind the last panel.
 pub fn Chain.can_hang(self, color: Color) -> Bool {
+  // It only says no if some panel really is too close.
+  claim result
+    == every panel in @panels { @moves - panel.hook > cleaning_hooks(panel.color, color) }
+
   last = @panels.last() else return true
   @position_of(last) > cleaning_hooks(last.color, color)
 }

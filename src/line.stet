@@ -2,7 +2,7 @@
 // a real clock, so the same commands always give the same results.
 import ./chain { Chain, Second, heat_received }
 import ./colors { Color }
-import ./oven { Oven }
+import ./oven { Oven, Temperature, seconds_per_degree }
 import ./panel { Panel }
 import ./refusal { Refusal }
 
@@ -21,6 +21,7 @@ type Travel = Int where 0 <= it < 60
 
 pub type Line {
   pub readonly clock: Size = 0,  // in seconds
+  pub readonly is_stopped: Bool = false,
   pub readonly speed: Speed = 4,
   pub readonly travel: Travel = 0,
   pub readonly oven: Oven = Oven.new(),
@@ -41,6 +42,15 @@ pub type Line {
   }
 
 pub fn Line.new() -> Line { Line {} }
+
+// The chain keeps its place between two hooks, and goes on from there when it's started.
+pub fn Line.stop(edit self) { @is_stopped = true }
+
+pub fn Line.start(edit self) { @is_stopped = false }
+
+pub fn Line.set_speed(edit self, speed: Speed) { @speed = speed }
+
+pub fn Line.set_heat(edit self, target: Temperature) { @oven.target = target }
 
 // Puts panels at the back of the queue, and returns the number that the first of them will have.
 pub fn Line.load(edit self, count: PanelCount, color: Color) -> Int fails Refusal {
@@ -70,6 +80,11 @@ pub fn Line.run(edit self, seconds: RunSeconds) -> List<Report> {
 
   claim @loaded == old @loaded
 
+  // **Stops.** A stopped chain moves nothing, and a running one keeps exactly to its speed.
+  claim if old @is_stopped { result.is_empty() and @waiting == old @waiting }
+  claim 60 * @chain.moves + @travel
+    == old (60 * @chain.moves + @travel) + if old @is_stopped { 0 } else { seconds * old @speed }
+
   var finished = List<Report>()
   for _ in 0..seconds {
     if @tick() is some(panel) { finished.push(Report { panel, time: @clock }) }
@@ -87,8 +102,16 @@ fn Line.tick(edit self) -> Panel? {
     panel.exposure.heat == heat_received(@chain.history, panel.hook)
   }
 
+  // **Gaps.** The next panel takes the first hook that's far enough behind the one before it.
+  claim if @chain.moves > old @chain.moves and @waiting.first() is some(next) {
+    not @chain.can_hang(next)
+  }
+
   @chain.expose(@oven.temperature)
   @clock += 1
+  if @clock % seconds_per_degree == 0 { @oven.step_toward_target() }
+  if @is_stopped { return none }
+
   travel = @travel + @speed
   @travel = travel % 60
   if travel < 60 { return none }

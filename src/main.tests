@@ -31,7 +31,7 @@ test "callers share one line" with scenarios {
     expect send("b", "load 3 White") == "OK first=3 last=5"
     expect send("a", "RUN 1230") == "OK time=1230 good=2 spoiled=0"
     expect send("b", "STATUS")
-      == "OK time=1230 speed=4 booth=white waiting=0 hanging=3 gap_hooks=11 good=2 spoiled=0"
+      == "OK time=1230 chain=running speed=4 heat=180 temperature=180 booth=white waiting=0 hanging=3 gap_hooks=11 good=2 spoiled=0"
   })
 }
 
@@ -55,6 +55,23 @@ test "a panel can be followed from the queue to its report" with scenarios {
     expect send("a", "PANEL 3") == "ERR no_such_panel"
     expect send("a", "PANEL {Int.max_value()}") == "ERR no_such_panel"
     expect send("a", "PANEL 0") == "ERR usage PANEL <number>"
+  })
+}
+
+test "the oven follows its target slowly, even while the chain is stopped" with scenarios {
+  with_server(() => {
+    expect send("a", "SPEED 6\nHEAT 150\nSTOP") == "OK\nOK\nOK"
+    _ = send("a", "LOAD 1 red\nRUN 60")
+    expect send("a", "STATUS")
+      == "OK time=60 chain=stopped speed=6 heat=150 temperature=170 booth=clean waiting=1 hanging=0 gap_hooks=0 good=0 spoiled=0"
+  })
+}
+
+test "a spoiled panel is reported with every reason" with scenarios {
+  with_server(() => {
+    expect send("a", "SPEED 10\nLOAD 1 red\nRUN 486").ends_with("OK time=486 good=0 spoiled=1")
+    expect send("a", "PANEL 1")
+      == "OK panel=1 color=red state=spoiled reasons=dirty,wet,blistered,underbaked time=486 wash=48 dryer=60 booth=6 flash_off=72 oven=240 bake=40"
   })
 }
 
@@ -84,6 +101,14 @@ test "a number out of range or an unknown color is refused" with scenarios {
 
     for seconds in ["0", "86401", "1.5"] {
       expect send("a", "RUN {seconds}") == "ERR usage RUN <1-86400>"
+    }
+
+    for speed in [0, 11] {
+      expect send("a", "SPEED {speed}") == "ERR usage SPEED <1-10>"
+    }
+
+    for target in [19, 221] {
+      expect send("a", "HEAT {target}") == "ERR usage HEAT <20-220>"
     }
   })
 }

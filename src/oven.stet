@@ -24,6 +24,15 @@ pub proof fn hotter_bakes_faster(cooler: Temperature, hotter: Temperature) {
   claim heat_per_second(cooler) < heat_per_second(hotter)
 }
 
-pub type Oven { pub readonly temperature: Temperature = 180 }
+// The oven is slow to follow its target, both up and down.
+pub const seconds_per_degree = 6
+
+pub type Oven { pub readonly temperature: Temperature = 180, pub target: Temperature = 180 }
 
 pub fn Oven.new() -> Oven { Oven {} }
+
+pub fn Oven.step_toward_target(edit self) {
+  claim (@target - @temperature).abs() == max((@target - old @temperature).abs() - 1, 0)
+
+  @temperature += (@target - @temperature).sign()
+}

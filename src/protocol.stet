@@ -1,9 +1,18 @@
 // Parses a line into a request.
 import ./colors { Color }
-import ./line { PanelCount, RunSeconds }
+import ./line { PanelCount, RunSeconds, Speed }
+import ./oven { Temperature }
 
 pub type Request = change(Command) | read(Query)
-pub type Command = load(PanelCount, Color) | run(RunSeconds)
+
+pub type Command =
+  | load(PanelCount, Color)
+  | speed(Speed)
+  | heat(Temperature)
+  | stop
+  | start
+  | run(RunSeconds)
+
 pub type Query = colors | status | chain | panel(PanelNumber) | results(first: PanelNumber)
 pub type PanelNumber = Int where it >= 1
 
@@ -18,6 +27,10 @@ pub fn parse(line: [u8]) -> Request fails ParseError {
 
 table Verb | usage: Str {
   load     | "LOAD <1-20000> <color>"
+  speed    | "SPEED <1-10>"
+  heat     | "HEAT <20-220>"
+  stop     | "STOP"
+  start    | "START"
   run      | "RUN <1-86400>"
   status   | "STATUS"
   chain    | "CHAIN"
@@ -30,6 +43,10 @@ fn parse_arguments(verb: Verb, arguments: [Str]) -> Request? {
   match (verb, arguments) {
     (:load, [count, color]) =>
       :change(:load(try PanelCount.of(try number(count)), try Color.from_name(color)))
+    (:speed, [speed]) => :change(:speed(try Speed.of(try number(speed))))
+    (:heat, [target]) => :change(:heat(try Temperature.of(try number(target))))
+    (:stop, []) => :change(:stop)
+    (:start, []) => :change(:start)
     (:run, [seconds]) => :change(:run(try RunSeconds.of(try number(seconds))))
     (:status, []) => :read(:status)
     (:chain, []) => :read(:chain)

@@ -22,7 +22,9 @@ pub fn answer(plant: Plant, query: Query) -> Text fails Refusal {
 fn status(plant: Plant) -> Text {
   line = plant.line
   fields = [
-    "time={line.clock} speed={line.speed} booth={line.chain.booth.color?.name else "clean"}",
+    "time={line.clock} chain={if line.is_stopped { "stopped" } else { "running" }}",
+    "speed={line.speed} heat={line.oven.target} temperature={line.oven.temperature}",
+    "booth={line.chain.booth.color?.name else "clean"}",
     "waiting={line.waiting.size} hanging={line.chain.panels.size} gap_hooks={line.gap_hooks}",
     "good={line.chain.finished - plant.spoiled} spoiled={plant.spoiled}",
   ]
