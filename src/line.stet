@@ -67,17 +67,18 @@ pub fn Line.load(edit self, count: PanelCount, color: Color) -> Int fails Refusa
   first
 }
 
+// **Order.** Each panel that came off after the first `earlier` ones is reported once, in its turn
+// and in the color that it was loaded for.
+spec fn Line.reports_in_order(self, reports: [Report], earlier: Size) -> Bool {
+  reports.size == @chain.finished - earlier and every i, report in reports {
+    report.panel.number == earlier + i + 1 and @loaded.get(earlier + i) == report.panel.color
+  }
+}
+
 // Lets time pass, and returns the panels that came off.
 pub fn Line.run(edit self, seconds: RunSeconds) -> List<Report> {
   claim @clock == old @clock + seconds
-
-  // **Order.** Every panel that came off is reported once, in its turn and in its own color.
-  claim result.size == @chain.finished - old @chain.finished
-  claim every i, report in result {
-    report.panel.number == old @chain.finished + i + 1
-      and report.panel.color == @loaded[old @chain.finished + i]
-  }
-
+  claim @reports_in_order(result, old @chain.finished)
   claim @loaded == old @loaded
 
   // **Stops.** A stopped chain moves nothing, and a running one keeps exactly to its speed.
@@ -88,6 +89,28 @@ pub fn Line.run(edit self, seconds: RunSeconds) -> List<Report> {
   var finished = List<Report>()
   for _ in 0..seconds {
     if @tick() is some(panel) { finished.push(Report { panel, time: @clock }) }
+  }
+
+  finished
+}
+
+// How many panels are waiting or hanging.
+pub fn Line.panels_left(self) -> Int { @waiting.size + @chain.panels.size }
+
+// Runs until the last panel has come off, or for as long as one run can last.
+pub fn Line.finish(edit self) -> List<Report> fails Refusal {
+  claim fails == old @is_stopped
+  claim if succeeds {
+    @panels_left() == 0 or @clock == old @clock + max_run_seconds
+  }
+
+  claim if succeeds { @reports_in_order(result, old @chain.finished) }
+
+  if @is_stopped { fail Refusal.chain_stopped }
+  var finished = List<Report>()
+  for _ in 0..max_run_seconds {
+    if @panels_left() == 0 { break }
+    finished.append(@run(1))
   }
 
   finished

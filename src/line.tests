@@ -94,3 +94,12 @@ test "a chain that stops between two hooks goes on from there" {
   _ = line.run(1)
   expect line.chain.moves == 241
 }
+
+test "finishing gives up after a day" {
+  var line = Line.new()
+  line.set_speed(1)
+  _ = line.load(1500, :red)
+  expect line.finish().size == 1440 - 80
+  expect line.clock == 86_400
+  expect line.finish().size == 140
+}

@@ -29,7 +29,7 @@ test "callers share one line" with scenarios {
   with_server(() => {
     expect send("a", "LOAD 2 black") == "OK first=1 last=2"
     expect send("b", "load 3 White") == "OK first=3 last=5"
-    expect send("a", "RUN 1230") == "OK time=1230 good=2 spoiled=0"
+    expect send("a", "RUN 1230") == "OK time=1230 good=2 spoiled=0 left=3"
     expect send("b", "STATUS")
       == "OK time=1230 chain=running speed=4 heat=180 temperature=180 booth=white waiting=0 hanging=3 gap_hooks=11 good=2 spoiled=0"
   })
@@ -69,9 +69,19 @@ test "the oven follows its target slowly, even while the chain is stopped" with 
 
 test "a spoiled panel is reported with every reason" with scenarios {
   with_server(() => {
-    expect send("a", "SPEED 10\nLOAD 1 red\nRUN 486").ends_with("OK time=486 good=0 spoiled=1")
+    expect send("a", "SPEED 10\nLOAD 1 red\nRUN 486")
+      .ends_with("OK time=486 good=0 spoiled=1 left=0")
     expect send("a", "PANEL 1")
       == "OK panel=1 color=red state=spoiled reasons=dirty,wet,blistered,underbaked time=486 wash=48 dryer=60 booth=6 flash_off=72 oven=240 bake=40"
+  })
+}
+
+test "FINISH runs until the last panel is off, unless the chain is stopped" with scenarios {
+  with_server(() => {
+    expect send("a", "FINISH") == "OK time=0 good=0 spoiled=0 left=0"
+    _ = send("a", "LOAD 2 red\nSTOP")
+    expect send("a", "FINISH") == "ERR chain_stopped"
+    expect send("a", "START\nFINISH") == "OK\nOK time=1230 good=2 spoiled=0 left=0"
   })
 }
 

@@ -12,6 +12,7 @@ pub type Command =
   | stop
   | start
   | run(RunSeconds)
+  | finish
 
 pub type Query = colors | status | chain | panel(PanelNumber) | results(first: PanelNumber)
 pub type PanelNumber = Int where it >= 1
@@ -32,6 +33,7 @@ table Verb | usage: Str {
   stop     | "STOP"
   start    | "START"
   run      | "RUN <1-86400>"
+  finish   | "FINISH"
   status   | "STATUS"
   chain    | "CHAIN"
   panel    | "PANEL <number>"
@@ -48,6 +50,7 @@ fn parse_arguments(verb: Verb, arguments: [Str]) -> Request? {
     (:stop, []) => :change(:stop)
     (:start, []) => :change(:start)
     (:run, [seconds]) => :change(:run(try RunSeconds.of(try number(seconds))))
+    (:finish, []) => :change(:finish)
     (:status, []) => :read(:status)
     (:chain, []) => :read(:chain)
     (:panel, [panel]) => :read(:panel(try PanelNumber.of(try number(panel))))

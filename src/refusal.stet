@@ -2,12 +2,14 @@
 
 pub type Refusal =
   | queue_full              // The panels don't all fit in the queue.
+  | chain_stopped           // A stopped chain would never finish.
   | no_such_panel           // No panel with that number has been loaded.
   | forgotten(oldest: Int)  // That report is no longer kept.
 
 pub fn Refusal.reply(self) -> Text {
   match self {
     :queue_full => "ERR queue_full\n"
+    :chain_stopped => "ERR chain_stopped\n"
     :no_such_panel => "ERR no_such_panel\n"
     :forgotten(oldest) => "ERR forgotten oldest={oldest}\n"
   }
