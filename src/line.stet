@@ -100,6 +100,7 @@ pub fn Line.panels_left(self) -> Int { @waiting.size + @chain.panels.size }
 // Runs until the last panel has come off, or for as long as one run can last.
 pub fn Line.finish(edit self) -> List<Report> fails Refusal {
   claim fails == old @is_stopped
+  claim if fails { identical(self, old self) }
   claim if succeeds {
     @panels_left() == 0 or @clock == old @clock + max_run_seconds
   }

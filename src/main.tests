@@ -1,6 +1,6 @@
 // These tests run the real main on a simulated network and clock.
 import tasks
-import server/scenarios { checkpoint, send_sigterm, write_bytes }
+import server/scenarios { checkpoint, close, send_sigterm, write_bytes }
 
 fn with_server(scenario: fn()) {
   scenarios.run(main, settings: ["--listen", "127.0.0.1:8090"], scenario)
@@ -31,7 +31,7 @@ test "callers share one line" with scenarios {
     expect send("b", "load 3 White") == "OK first=3 last=5"
     expect send("a", "RUN 1230") == "OK time=1230 good=2 spoiled=0 left=3"
     expect send("b", "STATUS")
-      == "OK time=1230 chain=running speed=4 heat=180 temperature=180 booth=white waiting=0 hanging=3 gap_hooks=11 good=2 spoiled=0"
+      == "OK line=live time=1230 chain=running speed=4 heat=180 temperature=180 booth=white waiting=0 hanging=3 gap_hooks=11 good=2 spoiled=0"
   })
 }
 
@@ -63,7 +63,7 @@ test "the oven follows its target slowly, even while the chain is stopped" with 
     expect send("a", "SPEED 6\nHEAT 150\nSTOP") == "OK\nOK\nOK"
     _ = send("a", "LOAD 1 red\nRUN 60")
     expect send("a", "STATUS")
-      == "OK time=60 chain=stopped speed=6 heat=150 temperature=170 booth=clean waiting=1 hanging=0 gap_hooks=0 good=0 spoiled=0"
+      == "OK line=live time=60 chain=stopped speed=6 heat=150 temperature=170 booth=clean waiting=1 hanging=0 gap_hooks=0 good=0 spoiled=0"
   })
 }
 
@@ -93,6 +93,39 @@ test "RESULTS comes a page at a time" with scenarios {
   })
 }
 
+test "trials compare two schedules, and leave the live line alone" with scenarios {
+  with_server(() => {
+    _ = send("a", "LOAD 1 red\nRUN 15")
+    before = send("a", "STATUS")
+
+    _ = send("a", "TRIAL\nLOAD 10 black\nLOAD 10 white")
+    _ = send("b", "TRIAL\nLOAD 10 white\nLOAD 10 black")
+    expect send("a", "FINISH") == "OK time=1725 good=21 spoiled=0 left=0"
+    expect send("b", "FINISH") == "OK time=1665 good=21 spoiled=0 left=0"
+    expect send("a", "STATUS").starts_with("OK line=trial time=1725 ")
+    expect send("a", "PANEL 2").starts_with("OK panel=2 color=black state=good ")
+    expect send("c", "STATUS") == before
+
+    expect send("a", "LIVE\nSTATUS") == "OK\n{before}"
+    close("b")
+    expect send("b", "STATUS") == before
+  })
+}
+
+test "each trial starts from the live line as it is, with its totals but not its reports"
+    with scenarios {
+  with_server(() => {
+    _ = send("a", "TRIAL\nLOAD 5 blue")
+    _ = send("b", "SPEED 10\nLOAD 2 red\nFINISH")
+    expect send("a", "STATUS").ends_with("good=0 spoiled=0")
+
+    expect send("a", "TRIAL\nSTATUS").ends_with("waiting=0 hanging=0 gap_hooks=0 good=0 spoiled=2")
+    expect send("a", "PANEL 2") == "ERR forgotten oldest=3"
+    expect send("a", "RESULTS 1") == "ERR forgotten oldest=3"
+    expect send("a", "RESULTS 3") == "OK lines=0"
+  })
+}
+
 // With `only: []` there are no faults, and just the order of the server's tasks changes.
 test "callers that load at once get different panels, until the queue is full" with scenarios {
   with_server(() => {
@@ -100,6 +133,20 @@ test "callers that load at once get different panels, until the queue is full" w
       simulate(only: [], () => tasks.map_index(3, i => send("caller-{i}", "LOAD 10000 red")))
     expect replies.sorted()
       == ["ERR queue_full", "OK first=1 last=10000", "OK first=10001 last=20000"]
+  })
+}
+
+test "callers that load and run at once still get their own panels back" with scenarios {
+  with_server(() => {
+    colors = ["white", "black", "red"]
+    replies =
+      simulate(only: [], () => tasks.map(colors, color => send(color, "LOAD 1 {color}\nRUN 700")))
+    _ = send("a", "FINISH")
+    for i, reply in replies {
+      number = reply.words().list()[1].trim_prefix("first=")
+      expect send("a", "PANEL {number}")
+        .starts_with("OK panel={number} color={colors[i]} state=good ")
+    }
   })
 }
 

@@ -13,12 +13,16 @@ pub shared port Shared = SharedState<Plant>
 pub type Plant {
   pub line: Line = Line.new(),
   pub readonly spoiled: Size = 0,
+  pub readonly is_trial: Bool = false,
   reports: Queue<Report> = Queue(),  // the latest ones, oldest first
 }
 
 fn Plant.visit_tables(edit self, edit visitor: Visitor) { @reports.visit(edit visitor) }
 
 pub fn new() -> SharedState<Plant> { shared_state.new(Plant {}, Plant.visit_tables) }
+
+// A copy for one caller to try things on. It has none of the reports so far, so it's cheap to make.
+pub fn Plant.for_trial(self) -> Plant { Plant { line: @line, spoiled: @spoiled, is_trial: true } }
 
 // Keeps the reports from a run of the line, and returns how many of those panels were spoiled.
 pub fn Plant.record(edit self, reports: [Report]) -> Size {

@@ -3,7 +3,7 @@ import ./colors { Color }
 import ./line { PanelCount, RunSeconds, Speed }
 import ./oven { Temperature }
 
-pub type Request = change(Command) | read(Query)
+pub type Request = change(Command) | read(Query) | trial | live
 
 pub type Command =
   | load(PanelCount, Color)
@@ -34,6 +34,8 @@ table Verb | usage: Str {
   start    | "START"
   run      | "RUN <1-86400>"
   finish   | "FINISH"
+  trial    | "TRIAL"
+  live     | "LIVE"
   status   | "STATUS"
   chain    | "CHAIN"
   panel    | "PANEL <number>"
@@ -51,6 +53,8 @@ fn parse_arguments(verb: Verb, arguments: [Str]) -> Request? {
     (:start, []) => :change(:start)
     (:run, [seconds]) => :change(:run(try RunSeconds.of(try number(seconds))))
     (:finish, []) => :change(:finish)
+    (:trial, []) => :trial
+    (:live, []) => :live
     (:status, []) => :read(:status)
     (:chain, []) => :read(:chain)
     (:panel, [panel]) => :read(:panel(try PanelNumber.of(try number(panel))))

@@ -22,6 +22,7 @@ pub fn answer(plant: Plant, query: Query) -> Text fails Refusal {
 fn status(plant: Plant) -> Text {
   line = plant.line
   fields = [
+    "line={if plant.is_trial { "trial" } else { "live" }}",
     "time={line.clock} chain={if line.is_stopped { "stopped" } else { "running" }}",
     "speed={line.speed} heat={line.oven.target} temperature={line.oven.temperature}",
     "booth={line.chain.booth.color?.name else "clean"}",

@@ -4,7 +4,7 @@ import shared_state
 import tasks
 import server/listener
 import ./commands
-import ./plant { Shared }
+import ./plant { Plant, Shared }
 import ./protocol { Request }
 import ./queries
 
@@ -12,11 +12,14 @@ const max_line_size = 256
 
 pub const options: listener.Options = listener.Options {
   shutdown_timeout: 4s,
+  idle_timeout: 10m,  // A trial ends with its connection, so leave a scheduler time to think.
   files_per_connection: 0,
+  memory_per_connection: 4 << 20,  // for a trial with all of its reports
   limits: tasks.Limits { cpu: :per_slice(10s), memory: 16 << 20 },
 }
 
 pub fn handle_connection(edit connection: listener.Connection) {
+  var trial: Plant? = none
   loop {
     connection.mark_idle()  // A shutdown doesn't wait for a connection that is between requests.
     text = connection.read_line(max_line_size)
@@ -30,16 +33,30 @@ pub fn handle_connection(edit connection: listener.Connection) {
       continue
     }
 
-    reply = respond(request) catch refusal { refusal.reply() }
+    reply = respond(edit trial, request) catch refusal { refusal.reply() }
     connection.send(reply)
   }
 }
 
-fn respond(request: Request) -> Text {
+// While there's a trial, requests go to it and not to the shared plant.
+fn respond(edit trial: Plant?, request: Request) -> Text {
   match request {
-    :change(command) =>
+    :trial => {
+      trial = shared_state.read(Shared, live => live.for_trial())
+      "OK\n"
+    }
+    :live => {
+      trial = none
+      "OK\n"
+    }
+    :change(command) => {
+      if edit trial is some(own) { return commands.carry_out(edit own, command) }
       shared_state.change(Shared, (live, _) => commands.carry_out(edit live, command))
-    :read(query) => shared_state.read(Shared, live => queries.answer(live, query))
+    }
+    :read(query) => {
+      if trial is some(own) { return queries.answer(own, query) }
+      shared_state.read(Shared, live => queries.answer(live, query))
+    }
   }
 }
 
