@@ -17,9 +17,11 @@ pub type Plant {
   reports: Queue<Report> = Queue(),  // the latest ones, oldest first
 }
 
+pub fn Plant.new() -> Plant { Plant {} }
+
 fn Plant.visit_tables(edit self, edit visitor: Visitor) { @reports.visit(edit visitor) }
 
-pub fn new() -> SharedState<Plant> { shared_state.new(Plant {}, Plant.visit_tables) }
+pub fn new() -> SharedState<Plant> { shared_state.new(Plant.new(), Plant.visit_tables) }
 
 // A copy for one caller to try things on. It has none of the reports so far, so it's cheap to make.
 pub fn Plant.for_trial(self) -> Plant { Plant { line: @line, spoiled: @spoiled, is_trial: true } }
