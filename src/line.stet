@@ -2,6 +2,7 @@
 // a real clock, so the same commands always give the same results.
 import ./chain { Chain, Second, heat_received }
 import ./colors { Color }
+import ./layout { unloading_position }
 import ./oven { Oven, Temperature, seconds_per_degree }
 import ./panel { Panel }
 import ./refusal { Refusal }
@@ -75,11 +76,20 @@ spec fn Line.reports_in_order(self, reports: [Report], earlier: Size) -> Bool {
   }
 }
 
+// **Heat.** Each of these panels has gone all the way, and has all the heat that its hook received.
+spec fn Line.reports_carry_their_heat(self, reports: [Report]) -> Bool {
+  every report in reports {
+    @chain.moves - report.panel.hook >= unloading_position
+      and report.panel.exposure.heat == heat_received(@chain.history, report.panel.hook)
+  }
+}
+
 // Lets time pass, and returns the panels that came off.
 pub fn Line.run(edit self, seconds: RunSeconds) -> List<Report> {
   claim @clock == old @clock + seconds
   claim @reports_in_order(result, old @chain.finished)
   claim @loaded == old @loaded
+  claim @reports_carry_their_heat(result)
 
   // **Stops.** A stopped chain moves nothing, and a running one keeps exactly to its speed.
   claim if old @is_stopped { result.is_empty() and @waiting == old @waiting }
@@ -106,6 +116,7 @@ pub fn Line.finish(edit self) -> List<Report> fails Refusal {
   }
 
   claim if succeeds { @reports_in_order(result, old @chain.finished) }
+  claim if succeeds { @reports_carry_their_heat(result) }
 
   if @is_stopped { fail Refusal.chain_stopped }
   var finished = List<Report>()
