@@ -12,3 +12,13 @@
 4. A color change costs only its cleaning gap: no other hook leaves empty while a panel waits.
 5. A stopped chain moves nothing.
 6. A panel is called good only if nothing spoiled it, and a spoiled one comes with every reason.
+
+## Other rules
+- A spoiled panel stays on its hook, and is still sprayed and baked. It's only judged when it comes off.
+- A panel that's been loaded can't be canceled or moved up the queue.
+- The booth starts clean, so the first color needs no gap. Cleaning is counted in hooks, so a stop doesn't clean it.
+- A chain that's stopped or changes speed between two hooks keeps the distance that it has covered.
+- The oven's steps fall on the multiples of 6 seconds on the line's clock, whenever its target was set.
+- `bake` is rounded down to a whole percent.
+- Each request takes effect whole, and other callers wait for it. The longest run takes about 30 ms.
+- An empty request line is an unknown command, so it closes the connection.

@@ -1,2 +1,86 @@
 # Overhead Paint Line
-A TCP server that plays a paint line, so that scheduling software can feel the cost of a color change.
+A TCP server that plays a paint line, so that scheduling software can feel the cost of a color change. Every hook hangs from one chain, which carries panels through washing, spraying and baking. The server leaves gaps for cleaning the booth, follows each panel second by second, and reports it as good or spoiled, with the reasons.
+
+    stet build
+    tmp/main --listen 127.0.0.1:7070
+
+All callers share one line, which is kept in memory. There's no sign-in, so only listen where you trust the callers.
+
+## Try it
+In another terminal, with bash, paint the same forty panels in two orders:
+
+    exec 3<>/dev/tcp/127.0.0.1/7070
+    ask() { for request; do echo "$request" >&3; read -r reply <&3; done; echo "$reply"; }
+
+    ask TRIAL 'LOAD 10 black' 'LOAD 10 white' 'LOAD 10 black' 'LOAD 10 white' FINISH
+    # OK time=2175 good=40 spoiled=0 left=0
+    ask TRIAL 'LOAD 20 white' 'LOAD 20 black' FINISH
+    # OK time=1845 good=40 spoiled=0 left=0
+
+Now fill the line, and stop it for five minutes. The panels in the oven and the booth are lost, and those in the dryer aren't:
+
+    ask LIVE 'LOAD 80 white' 'RUN 1200' STOP 'RUN 300' START FINISH
+    # OK time=2700 good=39 spoiled=41 left=0
+    ask 'PANEL 30'
+    # OK panel=30 color=white state=spoiled reasons=overbaked time=1950 wash=120 dryer=150 booth=15 flash_off=180 oven=900 bake=150
+    ask 'PANEL 61'
+    # OK panel=61 color=white state=spoiled reasons=runs time=2415 wash=120 dryer=150 booth=315 flash_off=180 oven=600 bake=100
+    ask 'PANEL 65'
+    # OK panel=65 color=white state=good time=2475 wash=120 dryer=450 booth=15 flash_off=180 oven=600 bake=100
+
+## The protocol
+A request is one line of up to 256 bytes, in either case. The reply is `OK`, with any `name=value` fields, or `ERR word`. A listing is `OK lines=N`, followed by N lines. Times are in seconds on the line's own clock, which only `RUN` and `FINISH` move.
+
+| Request | What it does |
+|-|-|
+| `LOAD count color` | Queues panels to be hung, and gives the `first` and `last` of their numbers. Up to 20,000 can wait. |
+| `SPEED n` | Sets the chain to 1 to 10 hooks a minute. It starts at 4. |
+| `HEAT degrees` | Sets the oven's target to 20 to 220 °C. It starts at 180, already hot. |
+| `STOP`, `START` | Stops and starts the chain. The washer, the booth and the oven stay on. |
+| `RUN seconds` | Lets up to 86,400 seconds pass. Gives the `time`, how many panels came off `good` and `spoiled`, and how many are `left`. |
+| `FINISH` | The same, until no panel is left or 86,400 seconds have passed. |
+| `STATUS` | Gives the settings, the oven's real `temperature`, the last color in the `booth`, and the totals. `gap_hooks` counts the hooks that left empty while a panel was waiting. |
+| `PANEL number` | Describes a panel, whose `state` is `waiting`, `hanging`, `good` or `spoiled`. |
+| `CHAIN` | Lists the hanging panels, starting with the next to come off. |
+| `RESULTS number` | Lists up to 250 finished panels, starting with that one. The latest 20,000 are kept. |
+| `COLORS` | Lists the colors, with their baking limits and cleaning gaps. |
+| `TRIAL` | Gives this connection a fresh, private copy of the shared line, without its past results. Its later requests go to the copy. |
+| `LIVE` | Drops the copy, and goes back to the shared line. Closing the connection drops it too. |
+
+A refused request changes nothing. The errors are `usage …`, `queue_full`, `chain_stopped` (for `FINISH`), `no_such_panel` and `forgotten oldest=N`. The server also closes the connection after `unknown_command`, `line_too_long` or `server_full`, and after ten minutes of silence.
+
+## The line
+Whenever the chain moves on by a hook, the next panel in the queue is hung at position 0, unless that hook has to stay empty. It comes off when it reaches position 80.
+
+| Positions | Zone | At speed 4 | The panel is spoiled as |
+|-|-|-|-|
+| 0 | `loading` | 15 s | |
+| 1–8 | `wash` | 120 s | `dirty` under 50 s, `etched` over 600 s |
+| 9–18 | `dryer` | 150 s | `wet` under 80 s |
+| 19 | `booth` | 15 s | `runs` over 90 s |
+| 20–31 | `flash_off`, where the paint dries | 180 s | `blistered` under 120 s, `dusty` over 900 s |
+| 32–71 | `oven` | 600 s | `underbaked` under 90%, `overbaked` from its color's limit up |
+| 72–79 | `cooling` | 120 s | |
+
+**Baking.** Ten minutes at 180 °C is a `bake` of 100%. Paint bakes at ¼ of that rate at 140 °C, ½ at 160, twice at 200 and four times at 220, and not at all at 120 or less. Between those points, the rate follows a straight line. The oven moves 1 °C toward its target every 6 seconds, so turning it down can save panels in a stop, but not at once.
+
+**Cleaning.** A change of color takes this many empty hooks. Hooks that were empty anyway count.
+
+| From | to white | to silver | to red | to blue | to black | Overbaked at |
+|-|-:|-:|-:|-:|-:|-:|
+| white | 0 | 3 | 3 | 3 | 3 | 130% |
+| silver | 5 | 0 | 3 | 3 | 3 | 150% |
+| red | 7 | 5 | 0 | 3 | 3 | 140% |
+| blue | 9 | 7 | 5 | 0 | 3 | 160% |
+| black | 11 | 9 | 7 | 5 | 0 | 200% |
+
+## What's proved
+These hold for the simulated line, whatever callers load and set:
+- A panel never enters the booth until the empty hooks for its change of color have passed, and that's always at least three.
+- A hook only leaves empty while a panel waits if that panel would be too close to an earlier one.
+- A finished panel's heat is the sum over every second that it hung in the oven, moving or stopped, at the temperature that the oven really had. It's underbaked or overbaked on exactly that sum.
+- A run gives one report for each panel that came off, in the order they were loaded and hung, and in the color that each was loaded for.
+- A stopped chain moves nothing, and a running one keeps exactly to its speed.
+- A panel is good exactly when its recorded times and heat are all within the limits, and otherwise it gets every reason that applies.
+
+The rest is only tested. A separate, plain model of the line checks the counting of seconds in each zone, the totals, the oven's pace, and the numbers in the tables above. Other tests cover parsing and wording, keeping and paging the results, trials, callers that act at once, and the largest requests.
