@@ -81,6 +81,6 @@ These hold for the simulated line, whatever callers load and set:
 - A finished panel's heat is the sum over every second that it hung in the oven, moving or stopped, at the temperature that the oven really had. It's underbaked or overbaked on exactly that sum.
 - A run gives one report for each panel that came off, in the order they were loaded and hung, and in the color that each was loaded for.
 - A stopped chain moves nothing, and a running one keeps exactly to its speed.
-- A panel is good exactly when its recorded times and heat are all within the limits, and otherwise it gets every reason that applies.
+- A panel is good exactly when its recorded times and heat are all within the limits.
 
-The rest is only tested. A separate, plain model of the line checks the counting of seconds in each zone, the totals, the oven's pace, and the numbers in the tables above. Other tests cover parsing and wording, keeping and paging the results, trials, callers that act at once, and the largest requests.
+The rest is only tested. A separate, plain model of the line checks the counting of seconds in each zone, the other reasons that a spoiled panel is given, the totals, the oven's pace, and the numbers in the tables above. Other tests cover parsing and wording, keeping and paging the results, trials, callers that act at once, and the largest requests.
