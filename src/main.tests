@@ -85,6 +85,23 @@ test "FINISH runs until the last panel is off, unless the chain is stopped" with
   })
 }
 
+test "FINISH bakes at the heat that was set" with scenarios {
+  with_server(() => {
+    _ = send("a", "HEAT 140\nRUN 300\nLOAD 1 white")
+    expect send("a", "FINISH") == "OK time=1515 good=0 spoiled=1 left=0"
+    expect send("a", "PANEL 1")
+      == "OK panel=1 color=white state=spoiled reasons=underbaked time=1515 wash=120 dryer=150 booth=15 flash_off=180 oven=600 bake=25"
+  })
+}
+
+test "a hanging panel shows the heat that it has really had" with scenarios {
+  with_server(() => {
+    _ = send("a", "HEAT 200\nLOAD 1 white\nRUN 795")
+    expect send("a", "PANEL 1")
+      == "OK panel=1 color=white state=hanging position=52 zone=oven wash=120 dryer=150 booth=15 flash_off=180 oven=300 bake=100"
+  })
+}
+
 test "RESULTS comes a page at a time" with scenarios {
   with_server(() => {
     _ = send("a", "LOAD 252 blue\nRUN 5000")
@@ -123,6 +140,14 @@ test "each trial starts from the live line as it is, with its totals but not its
     expect send("a", "PANEL 2") == "ERR forgotten oldest=3"
     expect send("a", "RESULTS 1") == "ERR forgotten oldest=3"
     expect send("a", "RESULTS 3") == "OK lines=0"
+  })
+}
+
+test "a trial starts with the live line's settings" with scenarios {
+  with_server(() => {
+    _ = send("a", "SPEED 6\nHEAT 200\nSTOP\nRUN 60\nTRIAL")
+    expect send("a", "STATUS")
+      == "OK line=trial time=60 chain=stopped speed=6 heat=200 temperature=190 booth=clean waiting=0 hanging=0 gap_hooks=0 good=0 spoiled=0"
   })
 }
 

@@ -1,5 +1,5 @@
 // A slow, plain paint line, written from README.md. It has a slot for each hook, and shares no code
-// with the real one.
+// with the real one. Each public method that returns text gives the reply to one request.
 
 const colors: List<Text> = ["white", "silver", "red", "blue", "black"]
 const overbaked_at = [130, 150, 140, 160, 200]
@@ -15,11 +15,13 @@ pub type Model {
   pub speed: Int = 4,
   pub target: Int = 180,
   pub is_stopped: Bool = false,
-  pub readonly reports: List<Text> = [],
+  pub readonly loaded: Int = 0,
+  is_trial: Bool = false,
+  reports: List<Text> = [],
+  forgotten: Int = 0,  // how many of the reports came before this trial
   time: Int = 0,
   travel: Int = 0,
   temperature: Int = 180,
-  loaded: Int = 0,
   queue: List<ModelPanel> = [],
   hooks: List<ModelPanel?> = List.filled(80, none),
   last_hung: ColorIndex? = none,
@@ -30,12 +32,42 @@ pub type Model {
 
 pub fn Model.new() -> Model { Model {} }
 
-pub fn Model.load(edit self, color: ColorIndex) {
-  @loaded += 1
-  @queue.push(ModelPanel { number: @loaded, color })
+pub fn Model.for_trial(self) -> Model { Model { ..self, is_trial: true, forgotten: @reports.size } }
+
+pub fn Model.load(edit self, count: Int, color: ColorIndex) -> Text {
+  first = @loaded + 1
+  for _ in 0..count {
+    @loaded += 1
+    @queue.push(ModelPanel { number: @loaded, color })
+  }
+
+  "OK first={first} last={@loaded}\n"
 }
 
-pub fn Model.pass_second(edit self) {
+pub fn Model.run(edit self, seconds: Int) -> Text {
+  earlier = @reports.size
+  for _ in 0..seconds { @pass_second() }
+  @summary_after(earlier)
+}
+
+pub fn Model.finish(edit self) -> Text {
+  if @is_stopped { return "ERR chain_stopped\n" }
+  earlier = @reports.size
+  deadline = @time + 86_400
+  while @reports.size < @loaded and @time < deadline { @pass_second() }
+  @summary_after(earlier)
+}
+
+fn Model.summary_after(self, earlier: Int) -> Text {
+  "OK time={@time} {totals(@reports[earlier..])} left={@loaded - @reports.size}\n"
+}
+
+fn totals(reports: [Text]) -> Text {
+  good = reports.count(each => each.contains("state=good"))
+  "good={good} spoiled={reports.size - good}"
+}
+
+fn Model.pass_second(edit self) {
   heat = heat_at(@temperature)
   for position in 0..80 {
     if edit @hooks[position] is some(panel) {
@@ -75,14 +107,41 @@ fn Model.move_chain(edit self) {
 }
 
 pub fn Model.status(self) -> Text {
-  good = @reports.count(each => each.contains("state=good"))
   [
-    "OK line=live time={@time} chain={if @is_stopped { "stopped" } else { "running" }}",
+    "OK line={if @is_trial { "trial" } else { "live" }}",
+    "time={@time} chain={if @is_stopped { "stopped" } else { "running" }}",
     "speed={@speed} heat={@target} temperature={@temperature} booth={@last_sprayed}",
     "waiting={@queue.size} hanging={@hooks.count(hook => hook is not none)}",
-    "gap_hooks={@gap_hooks} good={good} spoiled={@reports.size - good}\n",
+    "gap_hooks={@gap_hooks} {totals(@reports)}\n",
   ].join(" ")
 }
+
+pub fn Model.panel(self, number: Int) -> Text {
+  if number <= @forgotten { return "ERR forgotten oldest={@forgotten + 1}\n" }
+  if number <= @reports.size { return "OK {@reports[number - 1]}" }
+  for position, hook in @hooks {
+    if hook is some(panel) and panel.number == number { return "OK {hanging(panel, position)}" }
+  }
+
+  ahead = @queue.find_where(panel => panel.number == number) else return "ERR no_such_panel\n"
+  "OK panel={number} color={colors[@queue[ahead].color]} state=waiting ahead={ahead}\n"
+}
+
+pub fn Model.chain(self) -> Text {
+  var rows = List<Text>()
+  for position, hook in reverse @hooks {
+    if hook is some(panel) { rows.push(hanging(panel, position)) }
+  }
+
+  listing(rows)
+}
+
+pub fn Model.results(self, first: Int) -> Text {
+  if first <= @forgotten { return "ERR forgotten oldest={@forgotten + 1}\n" }
+  listing(@reports[min(first - 1, @reports.size)..].first_items(250))
+}
+
+fn listing(rows: [Text]) -> Text { "OK lines={rows.size}\n{rows.join("")}" }
 
 // A straight line between each two of the points at 120, 140, 160, 180, 200 and 220 °C.
 fn heat_at(temperature: Int) -> Int {
@@ -92,14 +151,36 @@ fn heat_at(temperature: Int) -> Int {
   points[below] + (points[below + 1] - points[below]) * (temperature - 120 - 20 * below) / 20
 }
 
-fn report(panel: ModelPanel, time: Int) -> Text {
-  wash = panel.seconds_at[1..9].sum()
-  dryer = panel.seconds_at[9..19].sum()
-  booth = panel.seconds_at[19]
-  flash_off = panel.seconds_at[20..32].sum()
-  oven = panel.seconds_at[32..72].sum()
-  bake = panel.heat / 480
+const zones: List<(Int, Text)> = [
+  (0, "loading"),
+  (1, "wash"),
+  (9, "dryer"),
+  (19, "booth"),
+  (20, "flash_off"),
+  (32, "oven"),
+  (72, "cooling"),
+]
 
+data Figures { wash: Int, dryer: Int, booth: Int, flash_off: Int, oven: Int, bake: Int }
+
+fn figures(panel: ModelPanel) -> Figures {
+  Figures {
+    wash: panel.seconds_at[1..9].sum(),
+    dryer: panel.seconds_at[9..19].sum(),
+    booth: panel.seconds_at[19],
+    flash_off: panel.seconds_at[20..32].sum(),
+    oven: panel.seconds_at[32..72].sum(),
+    bake: panel.heat / 480,
+  }
+}
+
+fn hanging(panel: ModelPanel, position: Int) -> Text {
+  (_, zone) = zones.last_where(((start, _)) => start <= position) else panic("no zone")
+  row(panel, "hanging position={position} zone={zone}")
+}
+
+fn report(panel: ModelPanel, time: Int) -> Text {
+  Figures { wash, dryer, booth, flash_off, bake, .. } = figures(panel)
   var reasons = List<Text>()
   if wash < 50 { reasons.push("dirty") }
   if wash > 600 { reasons.push("etched") }
@@ -111,8 +192,13 @@ fn report(panel: ModelPanel, time: Int) -> Text {
   if bake >= overbaked_at[panel.color] { reasons.push("overbaked") }
 
   state = if reasons.is_empty() { "good" } else { "spoiled reasons={reasons.join(",")}" }
+  row(panel, "{state} time={time}")
+}
+
+fn row(panel: ModelPanel, state: Str) -> Text {
+  Figures { wash, dryer, booth, flash_off, oven, bake } = figures(panel)
   [
-    "OK panel={panel.number} color={colors[panel.color]} state={state} time={time}",
+    "panel={panel.number} color={colors[panel.color]} state={state}",
     "wash={wash} dryer={dryer} booth={booth} flash_off={flash_off} oven={oven} bake={bake}\n",
   ].join(" ")
 }

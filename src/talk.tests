@@ -1,0 +1,97 @@
+// Sends generated requests from two callers, and compares every reply with a plain model's.
+import ./line { Speed }
+import ./model { ColorIndex, Model, color_name }
+import ./oven { Temperature }
+
+type Batch = Int where 1 <= it <= 12
+type Seconds = Int where 1 <= it <= 1000
+type CallerIndex = Int where 0 <= it < 2
+
+type Step =
+  | load(Batch, ColorIndex)
+  | speed(Speed)
+  | heat(Temperature)
+  | stop
+  | start
+  | run
+  | finish
+  | trial
+  | live
+
+// Time passes after every step, so that most steps find panels on the chain.
+type Steps = List<(CallerIndex, Step, Seconds)> where it.size <= 12
+
+// A connection's trial, if it has one, and the model of that trial.
+type Caller { trial: Plant? = none, model: Model? = none }
+
+fn ask(edit trial: Plant?, request: Str) -> Text {
+  respond(edit trial, protocol.parse(request) catch _ { panic("bad request") }) catch refusal {
+    refusal.reply()
+  }
+}
+
+fn Caller.take_step(edit self, edit live: Model, step: Step, seconds: Int) {
+  if step is :trial { @model = live.for_trial() }
+  if step is :live { @model = none }
+  if edit @model is some(own) {
+    compare_step(edit @trial, edit own, step, seconds)
+  } else {
+    compare_step(edit @trial, edit live, step, seconds)
+  }
+}
+
+fn compare_step(edit trial: Plant?, edit model: Model, step: Step, seconds: Int) {
+  match step {
+    :load(count, color) =>
+      expect ask(edit trial, "LOAD {count} {color_name(color)}") == model.load(count, color)
+    :speed(speed) => {
+      expect ask(edit trial, "SPEED {speed}") == "OK\n"
+      model.speed = speed
+    }
+    :heat(target) => {
+      expect ask(edit trial, "HEAT {target}") == "OK\n"
+      model.target = target
+    }
+    :stop | :start => {
+      expect ask(edit trial, if step is :stop { "STOP" } else { "START" }) == "OK\n"
+      model.is_stopped = step is :stop
+    }
+    :run => {}
+    :finish => expect ask(edit trial, "FINISH") == model.finish()
+    :trial => expect ask(edit trial, "TRIAL") == "OK\n"
+    :live => expect ask(edit trial, "LIVE") == "OK\n"
+  }
+
+  compare_views(edit trial, model)
+  expect ask(edit trial, "RUN {seconds}") == model.run(seconds)
+  compare_views(edit trial, model)
+}
+
+// Asks about every panel, whatever its state, and about one that hasn't been loaded.
+fn compare_views(edit trial: Plant?, model: Model) {
+  expect ask(edit trial, "STATUS") == model.status()
+  expect ask(edit trial, "CHAIN") == model.chain()
+  for number in 1..=model.loaded + 1 {
+    expect ask(edit trial, "PANEL {number}") == model.panel(number)
+  }
+
+  for first in 1..=model.loaded + 1 by 5 {
+    expect ask(edit trial, "RESULTS {first}") == model.results(first)
+  }
+}
+
+test "every reply agrees with a plain model" (first: ColorIndex, steps: Steps)
+    with Shared = plant.new() {
+  set_time_limit(120s)
+  var live = Model.new(), callers = [Caller {}, Caller {}]
+  callers[0].take_step(edit live, :load(12, first), 1)
+  for (who, step, seconds) in steps { callers[who].take_step(edit live, step, seconds) }
+
+  // Run out any trials, and then the shared line, which they must have left alone.
+  for edit caller in callers {
+    for step in [Step.start, :finish, :live] { caller.take_step(edit live, step, 1) }
+  }
+
+  for step in [Step.start, :finish] { callers[0].take_step(edit live, step, 1) }
+  expect live.status().contains("waiting=0 hanging=0")
+}
