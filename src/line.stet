@@ -84,9 +84,39 @@ spec fn Line.reports_carry_their_heat(self, reports: [Report]) -> Bool {
   }
 }
 
+// The oven's temperature at a later time, if the controls are left alone. It moves a degree toward
+// its target at each multiple of six seconds.
+spec fn Line.temperature_at(self, time: Int) -> Int {
+  steps = time / 6 - @clock / 6
+  min(max(@oven.target, @oven.temperature - steps), @oven.temperature + steps)
+}
+
+// How far the chain will have traveled by then, in sixtieths of a hook.
+spec fn Line.distance_at(self, time: Int) -> Int {
+  60 * @chain.moves + @travel + if @is_stopped { 0 } else { (time - @clock) * @speed }
+}
+
+// **Time.** Nothing has happened since `start` but time passing. The controls are as they were, and
+// the oven and the chain have obeyed them, in every second that the panels were exposed to.
+pub spec fn Line.has_only_run_since(self, start: Line) -> Bool {
+  @is_stopped == start.is_stopped
+    and @speed == start.speed
+    and @oven.target == start.oven.target
+    and @loaded == start.loaded
+    and @clock >= start.clock
+    and @oven.temperature == start.temperature_at(@clock)
+    and 60 * @chain.moves + @travel == start.distance_at(@clock)
+    and start.chain.history.is_prefix_of(@chain.history)
+    and every time in start.clock..@chain.history.size {
+      @chain.history[time].temperature == start.temperature_at(time)
+        and @chain.history[time].moves == start.distance_at(time) / 60
+    }
+}
+
 // Lets time pass, and returns the panels that came off.
 pub fn Line.run(edit self, seconds: RunSeconds) -> List<Report> {
   claim @clock == old @clock + seconds
+  claim @has_only_run_since(old self)
   claim @reports_in_order(result, old @chain.finished)
   claim @loaded == old @loaded
   claim @reports_carry_their_heat(result)
@@ -115,6 +145,11 @@ pub fn Line.finish(edit self) -> List<Report> fails Refusal {
     @panels_left() == 0 or @clock == old @clock + max_run_seconds
   }
 
+  // It doesn't run on after the last panel, so its time is the cost of the schedule.
+  claim if succeeds and @panels_left() == 0 { @clock == (result.last()?.time else old @clock) }
+  claim @clock <= old @clock + max_run_seconds
+
+  claim @has_only_run_since(old self)
   claim if succeeds { @reports_in_order(result, old @chain.finished) }
   claim if succeeds { @reports_carry_their_heat(result) }
 
