@@ -19,6 +19,21 @@ pub spec fn heat_received(history: [Second], hook: Int) -> Int {
   if 32 <= last.moves - hook <= 71 { earlier + heat_per_second(last.temperature) } else { earlier }
 }
 
+// How long a hook has spent between two positions, counting both.
+spec fn seconds_between(history: [Second], hook: Int, first: Int, last: Int) -> Int {
+  history.count(second => first <= second.moves - hook <= last)
+}
+
+// Whether a panel's time in each zone is the time that its hook has spent there. The positions are
+// README.md's, and are written out again here so that a slip in `zone_at` is caught.
+pub spec fn has_true_times(history: [Second], panel: Panel) -> Bool {
+  panel.exposure.wash == seconds_between(history, panel.hook, 1, 8)
+    and panel.exposure.dryer == seconds_between(history, panel.hook, 9, 18)
+    and panel.exposure.booth == seconds_between(history, panel.hook, 19, 19)
+    and panel.exposure.flash_off == seconds_between(history, panel.hook, 20, 31)
+    and panel.exposure.oven == seconds_between(history, panel.hook, 32, 71)
+}
+
 pub type Chain {
   pub readonly moves: Size = 0,
   pub readonly panels: List<Panel> = [],  // The first is the next to come off.
@@ -28,6 +43,7 @@ pub type Chain {
 }
   // **Heat.** A panel's heat is all that it has received, whether the chain moved or not.
   claim every panel in @panels { panel.exposure.heat == heat_received(@history, panel.hook) }
+  claim every panel in @panels { has_true_times(@history, panel) }
   claim every second in @history { second.moves <= @moves }
   claim every panel in @panels { 0 <= @moves - panel.hook < unloading_position }
   claim every i, panel in @panels { panel.number == @finished + i + 1 }

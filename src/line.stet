@@ -1,6 +1,6 @@
 // The whole line: its clock, its controls, and the panels that wait to be hung. Nothing here reads
 // a real clock, so the same commands always give the same results.
-import ./chain { Chain, Second, heat_received }
+import ./chain { Chain, Second, has_true_times, heat_received }
 import ./colors { Color }
 import ./layout { unloading_position }
 import ./oven { Oven, Temperature, seconds_per_degree }
@@ -76,11 +76,13 @@ spec fn Line.reports_in_order(self, reports: [Report], earlier: Size) -> Bool {
   }
 }
 
-// **Heat.** Each of these panels has gone all the way, and has all the heat that its hook received.
-spec fn Line.reports_carry_their_heat(self, reports: [Report]) -> Bool {
+// **Heat.** Each of these panels has gone all the way, and has all the heat that its hook received,
+// and all its time in each zone.
+spec fn Line.reports_carry_their_exposure(self, reports: [Report]) -> Bool {
   every report in reports {
     @chain.moves - report.panel.hook >= unloading_position
       and report.panel.exposure.heat == heat_received(@chain.history, report.panel.hook)
+      and has_true_times(@chain.history, report.panel)
   }
 }
 
@@ -119,7 +121,7 @@ pub fn Line.run(edit self, seconds: RunSeconds) -> List<Report> {
   claim @has_only_run_since(old self)
   claim @reports_in_order(result, old @chain.finished)
   claim @loaded == old @loaded
-  claim @reports_carry_their_heat(result)
+  claim @reports_carry_their_exposure(result)
 
   // **Stops.** A stopped chain moves nothing, and a running one keeps exactly to its speed.
   claim if old @is_stopped { result.is_empty() and @waiting == old @waiting }
@@ -151,7 +153,7 @@ pub fn Line.finish(edit self) -> List<Report> fails Refusal {
 
   claim @has_only_run_since(old self)
   claim if succeeds { @reports_in_order(result, old @chain.finished) }
-  claim if succeeds { @reports_carry_their_heat(result) }
+  claim if succeeds { @reports_carry_their_exposure(result) }
 
   if @is_stopped { fail Refusal.chain_stopped }
   var finished = List<Report>()

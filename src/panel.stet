@@ -61,6 +61,12 @@ pub fn Panel.defects(self) -> List<Defect> {
   // **Judging.** Every reason is given, and the bake is judged on the exact heat.
   claim every defect: Defect { result.has(defect) == @has_defect(defect) }
   claim result.has(:underbaked) == is_underbaked and result.has(:overbaked) == is_overbaked
+  claim result.has(:dirty) == (@exposure.wash < 50)
+    and result.has(:etched) == (@exposure.wash > 600)
+    and result.has(:wet) == (@exposure.dryer < 80)
+    and result.has(:runs) == (@exposure.booth > 90)
+    and result.has(:blistered) == (@exposure.flash_off < 120)
+    and result.has(:dusty) == (@exposure.flash_off > 900)
 
   // No bad panel is shipped, and no good one is scrapped.
   claim result.is_empty()
