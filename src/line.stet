@@ -31,6 +31,8 @@ pub type Line {
   pub readonly gap_hooks: Size = 0,  // how many hooks left empty while a panel was waiting
   // The color of every panel that was ever loaded, in order.
   pub readonly loaded: ProofOnly<List<Color>> = proof_only([]),
+  // The report on every panel that has ever come off, in order.
+  pub readonly reported: ProofOnly<List<Report>> = proof_only([]),
 }
   claim @waiting.size <= max_waiting
   // No second passes without acting on the panels.
@@ -41,6 +43,22 @@ pub type Line {
   claim every i in 0..@waiting.size {
     @waiting[i] == @loaded[@chain.finished + @chain.panels.size + i]
   }
+  // Each panel that has come off has one report, which stays true however long the line runs.
+  claim @reported.size == @chain.finished
+  claim every i, report in @reported {
+    report.panel.number == i + 1 and report.panel.color == @loaded[i]
+  }
+  claim every report in @reported { is_true_report(@chain, report) }
+
+// **Heat.** The panel has gone all the way, and has all the heat that its hook received, and all
+// its time in each zone. The report's time is the second when that hook got to the end.
+spec fn is_true_report(chain: Chain, report: Report) -> Bool {
+  hook = report.panel.hook
+  chain.moves - hook >= unloading_position
+    and report.panel.exposure.heat == heat_received(chain.history, hook)
+    and has_true_times(chain.history, report.panel)
+    and report.time == chain.history.count(second => second.moves - hook < unloading_position)
+}
 
 pub fn Line.new() -> Line { Line {} }
 
@@ -73,16 +91,6 @@ pub fn Line.load(edit self, count: PanelCount, color: Color) -> Int fails Refusa
 spec fn Line.reports_in_order(self, reports: [Report], earlier: Size) -> Bool {
   reports.size == @chain.finished - earlier and every i, report in reports {
     report.panel.number == earlier + i + 1 and @loaded.get(earlier + i) == report.panel.color
-  }
-}
-
-// **Heat.** Each of these panels has gone all the way, and has all the heat that its hook received,
-// and all its time in each zone.
-spec fn Line.reports_carry_their_exposure(self, reports: [Report]) -> Bool {
-  every report in reports {
-    @chain.moves - report.panel.hook >= unloading_position
-      and report.panel.exposure.heat == heat_received(@chain.history, report.panel.hook)
-      and has_true_times(@chain.history, report.panel)
   }
 }
 
@@ -121,7 +129,8 @@ pub fn Line.run(edit self, seconds: RunSeconds) -> List<Report> {
   claim @has_only_run_since(old self)
   claim @reports_in_order(result, old @chain.finished)
   claim @loaded == old @loaded
-  claim @reports_carry_their_exposure(result)
+  claim @reported == old @reported + result
+  claim every report in result { is_true_report(@chain, report) }
 
   // **Stops.** A stopped chain moves nothing, and a running one keeps exactly to its speed.
   claim if old @is_stopped { result.is_empty() and @waiting == old @waiting }
@@ -130,7 +139,7 @@ pub fn Line.run(edit self, seconds: RunSeconds) -> List<Report> {
 
   var finished = List<Report>()
   for _ in 0..seconds {
-    if @tick() is some(panel) { finished.push(Report { panel, time: @clock }) }
+    if @tick() is some(report) { finished.push(report) }
   }
 
   finished
@@ -153,7 +162,10 @@ pub fn Line.finish(edit self) -> List<Report> fails Refusal {
 
   claim @has_only_run_since(old self)
   claim if succeeds { @reports_in_order(result, old @chain.finished) }
-  claim if succeeds { @reports_carry_their_exposure(result) }
+  claim if succeeds { @reported == old @reported + result }
+  claim if succeeds {
+    every report in result { is_true_report(@chain, report) }
+  }
 
   if @is_stopped { fail Refusal.chain_stopped }
   var finished = List<Report>()
@@ -165,14 +177,12 @@ pub fn Line.finish(edit self) -> List<Report> fails Refusal {
   finished
 }
 
-// Lets one second pass, and returns the panel that came off, if there is one.
-fn Line.tick(edit self) -> Panel? {
+// Lets one second pass, and reports on the panel that came off, if there is one.
+fn Line.tick(edit self) -> Report? {
   // The panels get the heat that the oven really has, and one that comes off carries all of it.
   claim @chain.history
     == old @chain.history + [Second { moves: old @chain.moves, temperature: old @oven.temperature }]
-  claim if result is some(panel) {
-    panel.exposure.heat == heat_received(@chain.history, panel.hook)
-  }
+  claim if result is some(report) { is_true_report(@chain, report) }
 
   // **Gaps.** The next panel takes the first hook that's far enough behind the one before it.
   claim if @chain.moves > old @chain.moves and @waiting.first() is some(next) {
@@ -193,5 +203,7 @@ fn Line.tick(edit self) -> Panel? {
     if @chain.try_hang(color) { @waiting.pop_front() } else { @gap_hooks += 1 }
   }
 
-  finished
+  report = Report { panel: try finished, time: @clock }
+  @reported = proof_only(@reported + [report])
+  report
 }
