@@ -53,6 +53,15 @@ fn Panel.has_defect(self, defect: Defect) -> Bool {
   }
 }
 
+// Whether all of a panel's times, and its heat, are within README.md's limits.
+pub spec fn Panel.is_good(self) -> Bool {
+  50 <= @exposure.wash <= 600
+    and @exposure.dryer >= 80
+    and @exposure.booth <= 90
+    and 120 <= @exposure.flash_off <= 900
+    and 90 * full_bake <= 100 * @exposure.heat < @color.overbaked_at * full_bake
+}
+
 // Judges a panel that has come off the line. It's good if this is empty.
 pub fn Panel.defects(self) -> List<Defect> {
   spec is_underbaked = 10 * @exposure.heat < 9 * full_bake
@@ -69,13 +78,7 @@ pub fn Panel.defects(self) -> List<Defect> {
     and result.has(:dusty) == (@exposure.flash_off > 900)
 
   // No bad panel is shipped, and no good one is scrapped.
-  claim result.is_empty()
-    == (50 <= @exposure.wash <= 600
-      and @exposure.dryer >= 80
-      and @exposure.booth <= 90
-      and 120 <= @exposure.flash_off <= 900
-      and not is_underbaked
-      and not is_overbaked)
+  claim result.is_empty() == @is_good()
 
   Defect.all.filter(defect => @has_defect(defect))
 }

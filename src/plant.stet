@@ -1,52 +1,50 @@
 // A line, together with the reports on the panels that have come off it.
-import shared_state { Queue, SharedState, Visitor }
-import ./line { Line, Report }
+import shared_state { SharedState, Visitor }
+import ./colors { Color }
+import ./line { Line, PanelCount, RunSeconds, Speed }
+import ./oven { Temperature }
 import ./refusal { Refusal }
-
-// This is more than the longest run can finish, so a caller can always read that run's reports.
-const max_reports = 20_000
+import ./results { Results, Tally }
 
 // The plant that callers share. A change runs on a draft, so if it fails or panics, the plant stays
 // as it was and the other connections carry on.
 pub shared port Shared = SharedState<Plant>
 
 pub type Plant {
-  pub line: Line = Line.new(),
-  pub readonly spoiled: Size = 0,
+  pub readonly line: Line = Line.new(),
+  pub readonly results: Results = Results.new(),
   pub readonly is_trial: Bool = false,
-  reports: Queue<Report> = Queue(),  // the latest ones, oldest first
 }
+  // No report is lost or recorded twice. So the line can only be run through the methods below.
+  claim @results.all == @line.reported
 
 pub fn Plant.new() -> Plant { Plant {} }
 
-fn Plant.visit_tables(edit self, edit visitor: Visitor) { @reports.visit(edit visitor) }
+fn Plant.visit_tables(edit self, edit visitor: Visitor) { @results.visit(edit visitor) }
 
 pub fn new() -> SharedState<Plant> { shared_state.new(Plant.new(), Plant.visit_tables) }
 
 // A copy for one caller to try things on. It has none of the reports so far, so it's cheap to make.
-pub fn Plant.for_trial(self) -> Plant { Plant { line: @line, spoiled: @spoiled, is_trial: true } }
+pub fn Plant.for_trial(self) -> Plant {
+  claim identical(result.line, @line) and result.is_trial
+  claim result.results.spoiled == @results.spoiled
+  claim result.results.forgotten == @line.chain.finished
 
-// Keeps the reports from a run of the line, and returns how many of those panels were spoiled.
-pub fn Plant.record(edit self, reports: [Report]) -> Size {
-  for report in reports {
-    if @reports.size() == max_reports { @reports.pop_front() }
-    @reports.push_back(report)
-  }
-
-  spoiled = reports.count(report => not report.panel.defects().is_empty())
-  @spoiled += spoiled
-  spoiled
+  Plant { line: @line, results: @results.without_reports(), is_trial: true }
 }
 
-// Returns up to `limit` reports, starting with the one on panel number `first`.
-pub fn Plant.reports_from(self, first: Int, limit: Size) -> List<Report> fails Refusal {
-  oldest = @line.chain.finished - @reports.size() + 1
-  if first < oldest { fail Refusal.forgotten(oldest) }
-
-  var page = List<Report>()
-  while page.size < limit and @reports.get(first - oldest + page.size) is some(report) {
-    page.push(report)
-  }
-
-  page
+pub fn Plant.load(edit self, count: PanelCount, color: Color) -> Int fails Refusal {
+  @line.load(count, color)
 }
+
+pub fn Plant.set_speed(edit self, speed: Speed) { @line.set_speed(speed) }
+
+pub fn Plant.set_heat(edit self, target: Temperature) { @line.set_heat(target) }
+
+pub fn Plant.stop(edit self) { @line.stop() }
+
+pub fn Plant.start(edit self) { @line.start() }
+
+pub fn Plant.run(edit self, seconds: RunSeconds) -> Tally { @results.record(@line.run(seconds)) }
+
+pub fn Plant.finish(edit self) -> Tally fails Refusal { @results.record(@line.finish()) }

@@ -15,7 +15,8 @@ pub fn answer(plant: Plant, query: Query) -> Text fails Refusal {
     :status => status(plant)
     :chain => listing(plant.line.chain.panels.map(panel => describe_hanging(plant.line, panel)))
     :panel(number) => "OK {describe_panel(plant, number)}\n"
-    :results(first) => listing(plant.reports_from(first, results_per_page).map(describe_report))
+    :results(first) =>
+      listing(plant.results.reports_from(first, results_per_page).map(describe_report))
   }
 }
 
@@ -27,13 +28,13 @@ fn status(plant: Plant) -> Text {
     "speed={line.speed} heat={line.oven.target} temperature={line.oven.temperature}",
     "booth={line.chain.booth.color?.name else "clean"}",
     "waiting={line.waiting.size} hanging={line.chain.panels.size} gap_hooks={line.gap_hooks}",
-    "good={line.chain.finished - plant.spoiled} spoiled={plant.spoiled}",
+    "good={line.chain.finished - plant.results.spoiled} spoiled={plant.results.spoiled}",
   ]
   "OK {fields.join(" ")}\n"
 }
 
 fn describe_panel(plant: Plant, number: PanelNumber) -> Text fails Refusal {
-  if plant.reports_from(number, 1) is [report] { return describe_report(report) }
+  if plant.results.reports_from(number, 1) is [report] { return describe_report(report) }
 
   line = plant.line
   if line.chain.panels.first_where(panel => panel.number == number) is some(panel) {
