@@ -2,9 +2,57 @@
 import ./plant { Plant }
 import ./protocol { Command }
 import ./refusal { Refusal }
-import ./results { Tally }
+import ./results { Tally, count_spoiled }
 
 pub fn carry_out(edit plant: Plant, command: Command) -> Text fails Refusal {
+  spec was = old plant.line
+
+  // Only a full queue or a stopped chain can refuse a request, and then nothing changes.
+  claim match command {
+    :load(count, _) if was.waiting.size + count > 20_000 => fails Refusal.queue_full
+    :finish if was.is_stopped => fails Refusal.chain_stopped
+    else => succeeds
+  }
+
+  claim if fails { identical(plant, old plant) }
+
+  // Each request does its own job, and nothing else.
+  claim plant.is_trial == old plant.is_trial
+  claim if succeeds {
+    spec line = plant.line
+    match command {
+      :load(count, color) => line.has_only_loaded_since(was, List.filled(count, color))
+      :speed(speed) => identical(line, was.with_speed(speed))
+      :heat(target) => identical(line, was.with_heat(target))
+      :stop => identical(line, was.with_stopped(true))
+      :start => identical(line, was.with_stopped(false))
+      :run(seconds) => line.has_only_run_since(was) and line.clock == was.clock + seconds
+      :finish => line.has_only_run_since(was)
+        and (line.panels_left() == 0 or line.clock == was.clock + 86_400)
+    }
+  }
+
+  // Earlier reports stand, and are only forgotten once there are 20,000 later ones. No request
+  // forgets a report that it made.
+  claim was.reported.is_prefix_of(plant.line.reported)
+  claim plant.results.forgotten
+    == max(old plant.results.forgotten, plant.line.reported.size - 20_000)
+  claim plant.results.forgotten <= was.reported.size
+
+  // The reply says what was done.
+  claim if succeeds {
+    spec line = plant.line
+    spec reports = line.reported[was.reported.size..]
+    spec spoiled = count_spoiled(reports)
+    spec left = line.loaded.size - line.reported.size
+    match command {
+      :load(_, _) => result == "OK first={was.loaded.size + 1} last={line.loaded.size}\n"
+      :run(_) | :finish => result
+        == "OK time={line.clock} good={reports.size - spoiled} spoiled={spoiled} left={left}\n"
+      :speed(_) | :heat(_) | :stop | :start => result == "OK\n"
+    }
+  }
+
   match command {
     :load(count, color) => {
       first = plant.load(count, color)

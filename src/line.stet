@@ -9,6 +9,7 @@ import ./refusal { Refusal }
 
 pub const max_waiting = 20_000
 pub const max_run_seconds = 24 * 60 * 60
+const max_run_moves = 24 * 60 * 10  // a day at top speed
 
 pub type Speed = Int where 1 <= it <= 10  // hooks a minute
 pub type PanelCount = Int where 1 <= it <= max_waiting
@@ -71,6 +72,21 @@ pub fn Line.set_speed(edit self, speed: Speed) { @speed = speed }
 
 pub fn Line.set_heat(edit self, target: Temperature) { @oven.target = target }
 
+// The same line with one control changed, for claims that a request changes nothing else.
+pub spec fn Line.with_stopped(self, is_stopped: Bool) -> Line { Line { ..self, is_stopped } }
+
+pub spec fn Line.with_speed(self, speed: Speed) -> Line { Line { ..self, speed } }
+
+pub spec fn Line.with_heat(self, target: Temperature) -> Line {
+  Line { ..self, oven: @oven.with_target(target) }
+}
+
+// Nothing has happened since `start`, but that panels of these colors have joined the queue.
+pub spec fn Line.has_only_loaded_since(self, start: Line, colors: [Color]) -> Bool {
+  @loaded == start.loaded + colors
+    and identical(self, Line { ..start, waiting: @waiting, loaded: @loaded })
+}
+
 // Puts panels at the back of the queue, and returns the number that the first of them will have.
 pub fn Line.load(edit self, count: PanelCount, color: Color) -> Int fails Refusal {
   claim succeeds == (old @waiting.size + count <= max_waiting)
@@ -130,6 +146,7 @@ pub fn Line.run(edit self, seconds: RunSeconds) -> List<Report> {
   claim @reports_in_order(result, old @chain.finished)
   claim @loaded == old @loaded
   claim @reported == old @reported + result
+  claim result.size <= @chain.moves - old @chain.moves <= max_run_moves
   claim every report in result { is_true_report(@chain, report) }
 
   // **Stops.** A stopped chain moves nothing, and a running one keeps exactly to its speed.
@@ -163,6 +180,10 @@ pub fn Line.finish(edit self) -> List<Report> fails Refusal {
   claim @has_only_run_since(old self)
   claim if succeeds { @reports_in_order(result, old @chain.finished) }
   claim if succeeds { @reported == old @reported + result }
+  claim if succeeds {
+    result.size <= @chain.moves - old @chain.moves <= max_run_moves
+  }
+
   claim if succeeds {
     every report in result { is_true_report(@chain, report) }
   }

@@ -31,6 +31,8 @@ pub type Oven { pub readonly temperature: Temperature = 180, pub target: Tempera
 
 pub fn Oven.new() -> Oven { Oven {} }
 
+pub spec fn Oven.with_target(self, target: Temperature) -> Oven { Oven { ..self, target } }
+
 pub fn Oven.step_toward_target(edit self) {
   claim (@target - @temperature).abs() == max((@target - old @temperature).abs() - 1, 0)
 
