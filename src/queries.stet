@@ -6,10 +6,33 @@ import ./panel { Exposure, Panel }
 import ./plant { Plant }
 import ./protocol { PanelNumber, Query }
 import ./refusal { Refusal }
+import ./replies
 
 const results_per_page = 250
 
 pub fn answer(plant: Plant, query: Query) -> Text fails Refusal {
+  spec line = plant.line
+  spec oldest = plant.results.forgotten + 1
+
+  // Only a report that's no longer kept, or a panel that was never loaded, is refused.
+  claim match query {
+    :panel(number) | :results(number) if number < oldest =>
+      fails Refusal.forgotten(named) and named == oldest
+    :panel(number) if number > line.loaded.size => fails Refusal.no_such_panel
+    else => succeeds
+  }
+
+  // Each reply is about the panels that were asked for, in order, and gives their true figures.
+  claim if succeeds {
+    match query {
+      :colors => true  // This one never changes, and a test has all of it.
+      :status => result == replies.status_reply(plant)
+      :chain => result == replies.chain_reply(line)
+      :panel(number) => result == "OK " + replies.panel_row(line, number) + "\n"
+      :results(first) => result == replies.results_reply(line, first)
+    }
+  }
+
   match query {
     :colors => palette()
     :status => status(plant)
@@ -21,6 +44,8 @@ pub fn answer(plant: Plant, query: Query) -> Text fails Refusal {
 }
 
 fn status(plant: Plant) -> Text {
+  claim result == replies.status_reply(plant)
+
   line = plant.line
   fields = [
     "line={if plant.is_trial { "trial" } else { "live" }}",
@@ -34,6 +59,9 @@ fn status(plant: Plant) -> Text {
 }
 
 fn describe_panel(plant: Plant, number: PanelNumber) -> Text fails Refusal {
+  claim succeeds == (plant.results.forgotten < number <= plant.line.loaded.size)
+  claim if succeeds { result == replies.panel_row(plant.line, number) }
+
   if plant.results.reports_from(number, 1) is [report] { return describe_report(report) }
 
   line = plant.line
@@ -41,23 +69,33 @@ fn describe_panel(plant: Plant, number: PanelNumber) -> Text fails Refusal {
     return describe_hanging(line, panel)
   }
 
+  // The hanging panels are numbered in a row, so the search can't have missed this one.
+  spec index = number - line.chain.finished - 1
+  prove if 0 <= index < line.chain.panels.size { line.chain.panels[index].number == number }
+
   ahead = number - line.chain.hung() - 1
   color = line.waiting.get(ahead) else fail Refusal.no_such_panel
   "panel={number} color={color.name} state=waiting ahead={ahead}"
 }
 
 fn describe_hanging(line: Line, panel: Panel) -> Text {
+  claim result == replies.hanging_row(line, panel)
+
   position = line.chain.position_of(panel)
   describe(panel, "state=hanging position={position} zone={zone_at(position).name}")
 }
 
 fn describe_report(report: Report) -> Text {
+  claim result == replies.report_row(report)
+
   reasons = report.panel.defects().map(defect => defect.name).join(",")
   verdict = if reasons.is_empty() { "state=good" } else { "state=spoiled reasons={reasons}" }
   describe(report.panel, "{verdict} time={report.time}")
 }
 
 fn describe(panel: Panel, state: Str) -> Text {
+  claim result == replies.row(panel, state)
+
   Exposure { wash, dryer, booth, flash_off, oven, .. } = panel.exposure
   seconds = "wash={wash} dryer={dryer} booth={booth} flash_off={flash_off} oven={oven}"
   bake = panel.exposure.bake_percent()
@@ -72,6 +110,8 @@ fn palette() -> Text {
 }
 
 fn listing(rows: [Text]) -> Text {
+  claim result == replies.listing_reply(rows)
+
   var text = "OK lines={rows.size}\n"
   for row in rows { text.add("{row}\n") }
   text
