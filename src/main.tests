@@ -195,6 +195,44 @@ test "a number out of range or an unknown color is refused" with scenarios {
   })
 }
 
+test "the ends of each range are accepted" with scenarios {
+  with_server(() => {
+    for request in ["SPEED 1", "SPEED 10", "HEAT 20", "HEAT 220", "STOP"] {
+      expect send("a", request) == "OK"
+    }
+
+    expect send("a", "RUN 86400") == "OK time=86400 good=0 spoiled=0 left=0"
+    expect send("a", "LOAD 20000 red") == "OK first=1 last=20000"
+    expect send("a", "RESULTS {Int.max_value()}") == "OK lines=0"
+    expect send("a", "START".pad_end(256)) == "OK"
+  })
+}
+
+test "a refused request leaves a trial as it was, and still in use" with scenarios {
+  with_server(() => {
+    _ = send("a", "TRIAL\nLOAD 19999 red\nSTOP")
+    before = send("a", "STATUS")
+    expect before.starts_with("OK line=trial ")
+    for (request, refusal) in [
+      ("LOAD 2 red", "ERR queue_full"),
+      ("FINISH", "ERR chain_stopped"),
+      ("PANEL 20000", "ERR no_such_panel"),
+      ("LIVE now", "ERR usage LIVE"),
+    ] {
+      expect send("a", "{request}\nSTATUS") == "{refusal}\n{before}"
+    }
+  })
+}
+
+test "a trial lasts through a pause, and ends after ten minutes of silence" with scenarios {
+  with_server(() => {
+    _ = send("a", "TRIAL")
+    expect not write_bytes("a", "", 590s).is_closed()
+    expect send("a", "STATUS").starts_with("OK line=trial ")
+    expect write_bytes("a", "", 610s).is_closed()
+  })
+}
+
 test "bad arguments leave the connection open" with scenarios {
   with_server(() => {
     reply = write_bytes("a", "colors all\r\n", 1s)

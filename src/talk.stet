@@ -40,6 +40,18 @@ pub fn handle_connection(edit connection: listener.Connection) {
 
 // While there's a trial, requests go to it and not to the shared plant.
 fn respond(edit trial: Plant?, request: Request) -> Text {
+  // Neither a trial nor a query changes the shared plant, and a command does so in one piece.
+  claim shared_state.change.calls.size
+    == if request is :change(_) and old trial is none { 1 } else { 0 }
+
+  // Only TRIAL and LIVE switch between the two, and a query leaves a trial as it was.
+  claim match request {
+    :trial => trial is some(own) and own.is_trial
+    :live => trial is none
+    :change(_) => (trial is none) == (old trial is none)
+    :read(_) => identical(trial, old trial)
+  }
+
   match request {
     :trial => {
       trial = shared_state.read(Shared, live => live.for_trial())
