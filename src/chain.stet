@@ -62,6 +62,8 @@ pub type Chain {
       }
     }
   }
+  // Only a move can clean the booth, and `advance` says what a move does.
+  claim every method except [advance] { @moves == old @moves and identical(@booth, old @booth) }
 
 pub fn Chain.new() -> Chain { Chain {} }
 

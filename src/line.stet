@@ -210,6 +210,11 @@ fn Line.tick(edit self) -> Report? {
     not @chain.can_hang(next)
   }
 
+  // A hook counts as a gap exactly when it arrives, a panel waits, and none is hung.
+  claim @gap_hooks
+    == old @gap_hooks
+      + Int(@chain.moves > old @chain.moves and 0 < @waiting.size == old @waiting.size)
+
   @chain.expose(@oven.temperature)
   @clock += 1
   if @clock % seconds_per_degree == 0 { @oven.step_toward_target() }

@@ -8,6 +8,17 @@ pub const full_bake = 48_000
 // The heat that a panel receives in one second. Paint doesn't bake at 120 °C or less, and from
 // 140 °C on, it bakes twice as fast for every 20 °C.
 pub fn heat_per_second(temperature: Temperature) -> Size {
+  // The claims about heat all call this, so it's held to README.md's curve.
+  spec quarter = full_bake / 600 / 4
+  spec points = [0, quarter, 2 * quarter, 4 * quarter, 8 * quarter, 16 * quarter]
+  claim if temperature <= 120 { result == 0 }
+  claim every i in 0..5 {
+    spec above = temperature - (120 + 20 * i)
+    if 0 <= above <= 20 {
+      20 * result == points[i] * (20 - above) + points[i + 1] * above
+    }
+  }
+
   match temperature {
     ..=120 => 0
     121..=160 => temperature - 120
