@@ -32,6 +32,11 @@ pub fn carry_out(edit plant: Plant, command: Command) -> Text fails Refusal {
     }
   }
 
+  // FINISH doesn't run on after the last panel.
+  claim if succeeds and command is :finish and plant.line.panels_left() == 0 {
+    plant.line.clock == (plant.line.reported[was.reported.size..].last()?.time else was.clock)
+  }
+
   // Earlier reports stand, and are only forgotten once there are 20,000 later ones. No request
   // forgets a report that it made.
   claim was.reported.is_prefix_of(plant.line.reported)
