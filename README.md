@@ -75,12 +75,29 @@ Whenever the chain moves on by a hook, the next panel in the queue is hung at po
 | black | 11 | 9 | 7 | 5 | 0 | 200% |
 
 ## What's proved
-These hold for the simulated line, whatever callers load and set:
-- A panel never enters the booth until the empty hooks for its change of color have passed, and that's always at least three.
-- A hook only leaves empty while a panel waits if that panel would be too close to an earlier one.
-- A finished panel's heat is the sum over every second that it hung in the oven, moving or stopped, at the temperature that the oven really had. It's underbaked or overbaked on exactly that sum.
-- A run gives one report for each panel that came off, in the order they were loaded and hung, and in the color that each was loaded for.
-- A stopped chain moves nothing, and a running one keeps exactly to its speed.
-- A panel is good exactly when its recorded times and heat are all within the limits.
+These hold for the shared line and for every trial, whatever callers load and set.
 
-The rest is only tested. A separate, plain model of the line checks the counting of seconds in each zone, the other reasons that a spoiled panel is given, the totals, the oven's pace, and the numbers in the tables above. Other tests cover parsing and wording, keeping and paging the results, trials, callers that act at once, and the largest requests.
+**The line**
+- A panel never enters the booth until the empty hooks for its change of color have passed, and that's always at least three. A stop doesn't clean the booth.
+- A hook only leaves empty while a panel waits if that panel would be too close to an earlier one.
+- A stopped chain moves nothing, and a running one keeps exactly to its speed. The oven moves a degree toward its target every 6 seconds, and in no other way.
+- A panel's heat is the sum over every second that it has hung in the oven, moving or stopped, at the temperature that the oven had then, and by the baking curve above. Its seconds in each zone, and the time when it came off, are exact too.
+- A panel is good exactly when those times and that heat are all within the limits. A spoiled one is given every reason that applies, and no other.
+- Each panel that comes off has one report, in the order they were loaded and hung, and in the color that it was loaded for.
+
+**The requests**
+- `LOAD` only adds to the queue, and `SPEED`, `HEAT`, `STOP` and `START` each change only their own control. `RUN` and `FINISH` only let time pass, and `FINISH` ends when the last panel comes off, or after a day. Their replies give the true numbers.
+- Those are only refused for a full queue, or for `FINISH` on a stopped chain, and then nothing changes.
+- A report never changes, and is kept until there are 20,000 later ones, so all of a run's reports can be read when it ends.
+- `PANEL` describes the panel that was asked for, whether it's waiting, hanging or finished. `RESULTS` and `CHAIN` list the right panels, in order. All three give the figures above, and `STATUS` gives the line's settings and its true totals of good and spoiled panels.
+- The copy that's made for a trial has the whole line and its totals, and none of its reports. A query or a request in a trial makes no change to the shared line, and any other command is a single change to it.
+
+**Where the proofs stop.** They begin with a request that has been parsed, and end with the text of its reply. They're about requests that complete, so they don't rule out a panic: counters are checked for overflow at run time. They take the cleaning gaps and each color's baking limit from the program's own table, and rely on Stet's `shared_state` to apply each change whole.
+
+**Only tested.** Two callers send generated requests, of every kind but `COLORS`, and each reply is compared with a separate, plain model of the line. That checks what's proved, and also:
+- that each request is parsed as the right one, and is given to the caller's trial or the shared line as it should be
+- that `TRIAL` copies the shared line as it is at that moment
+- the numbers in the table of colors, and the starting settings
+- the total of `gap_hooks`, the order of a panel's reasons, and the names of the zones
+
+Other tests cover `COLORS`, bad requests and the wording of errors, the limits on a line's length and on silence, callers that act at once, and the largest requests. Nothing tests `server_full`.
