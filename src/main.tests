@@ -241,6 +241,17 @@ test "bad arguments leave the connection open" with scenarios {
   })
 }
 
+test "an argument that isn't UTF-8 is refused like any other, and the trial goes on"
+    with scenarios {
+  with_server(() => {
+    _ = send("a", "TRIAL\nLOAD 5 red")
+    before = send("a", "STATUS")
+    reply = write_bytes("a", concat(["LOAD 1 gr", [0xfc], "n\n"]), 1s)  // "grün" in Latin-1
+    expect reply.bytes().utf8_lossy() == "ERR usage LOAD <1-20000> <color>\n"
+    expect send("a", "STATUS") == before
+  })
+}
+
 test "a line that isn't a command closes the connection" with scenarios {
   with_server(() => {
     reply = write_bytes("a", "{each("PAINT it", "")}\nCOLORS\n", 1s)
