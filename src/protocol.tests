@@ -2,8 +2,12 @@ test "any bytes are parsed or refused" (line: List<u8>) {
   _ = parse(line) catch _ { return }
 }
 
-test "any arguments to a command are parsed, or refused with its usage" (verb: Verb, rest: Text) {
-  _ = parse("{verb.name} {rest}") catch error {
+test "any arguments to a command are parsed, or refused with its usage" (
+  verb: Verb,
+  text: Text,
+  bytes: List<u8>,
+) {
+  _ = parse(concat(["{verb.name} ", each(copy text.bytes, bytes)])) catch error {
     expect error == :bad_arguments(verb.usage)
     return
   }
