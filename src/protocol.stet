@@ -20,7 +20,7 @@ pub type PanelNumber = Int where it >= 1
 pub type ParseError = unknown_command | bad_arguments(usage: Text)
 
 pub fn parse(line: [u8]) -> Request fails ParseError {
-  text = (line.utf8() else fail ParseError.unknown_command).lower_ascii()
+  text = line.utf8_lossy().lower_ascii()
   words = text.words().list()
   verb = Verb.from_name(words.first() else "") else fail ParseError.unknown_command
   parse_arguments(verb, words[1..]) else fail ParseError.bad_arguments(verb.usage)
