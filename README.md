@@ -100,4 +100,4 @@ These hold for the shared line and for every trial, whatever callers load and se
 - the numbers in the table of colors, and the starting settings
 - the total of `gap_hooks`, the order of a panel's reasons, and the names of the zones
 
-Other tests cover `COLORS`, bad requests and the wording of errors, the limits on a line's length and on silence, callers that act at once, and the largest requests. Nothing tests `server_full`.
+Other tests cover `COLORS`, bad requests and the wording of errors, the limits on a line's length and on silence, callers that act at once, the largest requests, and a full server.

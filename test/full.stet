@@ -1,0 +1,47 @@
+// Fills a server that only has the memory for four callers. A scene can't, since it has no limit.
+import exec
+import net
+import settings
+import server/listener
+
+fn main() {
+  program = Env.get("PROGRAM") else panic("PROGRAM isn't set")
+  port = settings.port("PORT") else panic("PORT isn't set")
+  command = exec.any_program(program, ["--listen", "127.0.0.1:{port}"])
+  memory = exec.EnvVar { name: "STET_MEMORY", value: "32M" }
+  start = exec.Start { output: :pipe, error: :inherit, settings: [memory] }
+  :started(server) = exec.start(command, start) else panic("the server didn't start")
+  if Exec.stream(server, :output)?.next() is none { panic("the server didn't start") }
+
+  fill(port, 4)
+
+  if exec.stop(server, :term, 10s) is not :exited(0) { panic("the server didn't stop cleanly") }
+}
+
+// Each caller holds a trial with all of its reports while the later ones connect.
+fn fill(port: net.Port, free_places: Int) {
+  socket = net.connect("127.0.0.1", port)
+  var caller = listener.wrap_outgoing(socket.id(), 60s)
+  if free_places == 0 {
+    check(edit caller, "STATUS", "ERR server_full")
+    _ = caller.read_line(256) catch :closed { return }
+    panic("the connection stayed open")
+  }
+
+  check(edit caller, "TRIAL", "OK")
+  check(edit caller, "SPEED 10", "OK")
+  check(edit caller, "LOAD 20000 red", "OK first=1 last=20000")
+  check(edit caller, "RUN 86400", "OK time=86400 good=0 spoiled=14320 left=5680")
+  check(edit caller, "FINISH", "OK time=120480 good=0 spoiled=5680 left=0")
+
+  fill(port, free_places - 1)
+
+  // Turning a caller away didn't cost this one its trial.
+  check(edit caller, "LOAD 1 red", "OK first=20001 last=20001")
+}
+
+fn check(edit caller: listener.Connection, request: Str, expected: Str) {
+  caller.send("{request}\n")
+  reply = caller.read_line(256).utf8_lossy()
+  if reply != expected { panic("expected `{expected}`, but got `{reply}`") }
+}
