@@ -1,7 +1,7 @@
 // The whole line: its clock, its controls, and the panels that wait to be hung. Nothing here reads
 // a real clock, so the same commands always give the same results.
 import ./chain { Chain, Second, has_true_times, heat_received }
-import ./colors { Color }
+import ./colors { Color, cleaning_hooks }
 import ./layout { unloading_position }
 import ./oven { Oven, Temperature, seconds_per_degree }
 import ./panel { Panel }
@@ -32,6 +32,8 @@ pub type Line {
   pub readonly gap_hooks: Size = 0,  // how many hooks left empty while a panel was waiting
   // The color of every panel that was ever loaded, in order.
   pub readonly loaded: ProofOnly<List<Color>> = proof_only([]),
+  // The hook of every panel that was ever hung, in order.
+  pub readonly hooks: ProofOnly<List<Int>> = proof_only([]),
   // The report on every panel that has ever come off, in order.
   pub readonly reported: ProofOnly<List<Report>> = proof_only([]),
 }
@@ -50,6 +52,10 @@ pub type Line {
     report.panel.number == i + 1 and report.panel.color == @loaded[i]
   }
   claim every report in @reported { is_true_report(@chain, report) }
+  // A panel keeps the hook that it was hung on.
+  claim @hooks.size == @chain.finished + @chain.panels.size
+  claim every i, report in @reported { report.panel.hook == @hooks[i] }
+  claim every i, panel in @chain.panels { panel.hook == @hooks[@chain.finished + i] }
 
 // **Heat.** The panel has gone all the way, and has all the heat that its hook received, and all
 // its time in each zone. The report's time is the second when that hook got to the end.
@@ -122,8 +128,31 @@ spec fn Line.distance_at(self, time: Int) -> Int {
   60 * @chain.moves + @travel + if @is_stopped { 0 } else { (time - @clock) * @speed }
 }
 
+// The first hook to arrive after `start` that's far enough behind the panel before this one.
+spec fn Line.first_usable_hook(self, start: Line, index: Int) -> Int {
+  next = start.chain.moves + 1
+  if not (0 < index <= @hooks.size and index < @loaded.size) { return next }
+  max(next, @hooks[index - 1] + cleaning_hooks(@loaded[index - 1], @loaded[index]) + 1)
+}
+
+// **Gaps.** Since `start`, each panel has taken the first hook that it could, and none is still
+// waiting after its hook has come.
+spec fn Line.has_wasted_no_hook_since(self, start: Line) -> Bool {
+  start.hooks.is_prefix_of(@hooks)
+    and (@waiting.is_empty() or @chain.moves < @first_usable_hook(start, @hooks.size))
+    and every i in start.hooks.size..@hooks.size { @hooks[i] == @first_usable_hook(start, i) }
+}
+
+// How many hooks have arrived since `start` while a panel was waiting, and weren't given one.
+spec fn Line.gaps_since(self, start: Line) -> Int {
+  if start.waiting.is_empty() { return 0 }
+  last_wanted = if @waiting.is_empty() { @hooks.last() else 0 } else { @chain.moves }
+  last_wanted - start.chain.moves - (@hooks.size - start.hooks.size)
+}
+
 // **Time.** Nothing has happened since `start` but time passing. The controls are as they were, and
-// the oven and the chain have obeyed them, in every second that the panels were exposed to.
+// the oven and the chain have obeyed them, in every second that the panels were exposed to. The
+// queue has been hung as fast as cleaning allows.
 pub spec fn Line.has_only_run_since(self, start: Line) -> Bool {
   @is_stopped == start.is_stopped
     and @speed == start.speed
@@ -132,6 +161,8 @@ pub spec fn Line.has_only_run_since(self, start: Line) -> Bool {
     and @clock >= start.clock
     and @oven.temperature == start.temperature_at(@clock)
     and 60 * @chain.moves + @travel == start.distance_at(@clock)
+    and @has_wasted_no_hook_since(start)
+    and @gap_hooks == start.gap_hooks + @gaps_since(start)
     and start.chain.history.is_prefix_of(@chain.history)
     and every time in start.clock..@chain.history.size {
       @chain.history[time].temperature == start.temperature_at(time)
@@ -226,7 +257,12 @@ fn Line.tick(edit self) -> Report? {
 
   finished = @chain.advance()
   if @waiting.first() is some(color) {
-    if @chain.try_hang(color) { @waiting.pop_front() } else { @gap_hooks += 1 }
+    if @chain.try_hang(color) {
+      @waiting.pop_front()
+      @hooks = proof_only(@hooks + [@chain.moves])
+    } else {
+      @gap_hooks += 1
+    }
   }
 
   report = Report { panel: try finished, time: @clock }
