@@ -2,7 +2,6 @@
 // a real clock, so the same commands always give the same results.
 import ./chain { Chain, Second, has_true_times, heat_received }
 import ./colors { Color, cleaning_hooks }
-import ./layout { unloading_position }
 import ./oven { Oven, Temperature, seconds_per_degree }
 import ./panel { Panel }
 import ./refusal { Refusal }
@@ -58,13 +57,14 @@ pub type Line {
   claim every i, panel in @chain.panels { panel.hook == @hooks[@chain.finished + i] }
 
 // **Heat.** The panel has gone all the way, and has all the heat that its hook received, and all
-// its time in each zone. The report's time is the second when that hook got to the end.
+// its time in each zone. The report's time is the second when that hook got to position 80.
+// That's README.md's number, written out again so that a slip in `unloading_position` is caught.
 spec fn is_true_report(chain: Chain, report: Report) -> Bool {
   hook = report.panel.hook
-  chain.moves - hook >= unloading_position
+  chain.moves - hook >= 80
     and report.panel.exposure.heat == heat_received(chain.history, hook)
     and has_true_times(chain.history, report.panel)
-    and report.time == chain.history.count(second => second.moves - hook < unloading_position)
+    and report.time == chain.history.count(second => second.moves - hook < 80)
 }
 
 pub fn Line.new() -> Line { Line {} }
