@@ -39,7 +39,7 @@ A request is one line of up to 256 bytes, in either case. The reply is `OK`, wit
 | `STOP`, `START` | Stops and starts the chain. The washer, the booth and the oven stay on. |
 | `RUN seconds` | Lets up to 86,400 seconds pass. Gives the `time`, how many panels came off `good` and `spoiled`, and how many are `left`. |
 | `FINISH` | The same, until no panel is left or 86,400 seconds have passed. |
-| `STATUS` | Gives the settings, the oven's real `temperature`, the last color in the `booth`, and the totals. `gap_hooks` counts the hooks that left empty while a panel was waiting. |
+| `STATUS` | Gives the settings, the oven's real `temperature`, the last color in the `booth`, and the totals. `gap_hooks` counts the hooks that were left empty for cleaning while a panel was waiting. |
 | `PANEL number` | Describes a panel, whose `state` is `waiting`, `hanging`, `good` or `spoiled`. |
 | `CHAIN` | Lists the hanging panels, starting with the next to come off. |
 | `RESULTS number` | Lists up to 250 finished panels, starting with that one. The latest 20,000 are kept. |
@@ -50,7 +50,7 @@ A request is one line of up to 256 bytes, in either case. The reply is `OK`, wit
 A refused request changes nothing. The errors are `usage …`, `queue_full`, `chain_stopped` (for `FINISH`), `no_such_panel` and `forgotten oldest=N`. The server also closes the connection after `unknown_command`, `line_too_long` or `server_full`, and after ten minutes of silence.
 
 ## The line
-Whenever the chain moves on by a hook, the next panel in the queue is hung at position 0, unless that hook has to stay empty. It comes off when it reaches position 80.
+Whenever the chain moves on by a hook, the next panel in the queue is hung at position 0, unless that hook has to stay empty. So a new panel always waits for the next move, even if the hook that's there now is empty. It comes off when it reaches position 80.
 
 | Positions | Zone | At speed 4 | The panel is spoiled as |
 |-|-|-|-|
@@ -79,7 +79,7 @@ These hold for the shared line and for every trial, whatever callers load and se
 
 **The line**
 - A panel never enters the booth until the empty hooks for its change of color have passed, and that's always at least three. A stop doesn't clean the booth.
-- A hook only leaves empty while a panel waits if that panel would be too close to an earlier one.
+- Each panel takes the first hook that arrives after it was loaded and is far enough behind the panel before it. `gap_hooks` counts exactly the hooks that panels had to let pass.
 - A stopped chain moves nothing, and a running one keeps exactly to its speed. The oven moves a degree toward its target every 6 seconds, and in no other way.
 - A panel's heat is the sum over every second that it has hung in the oven, moving or stopped, at the temperature that the oven had then, and by the baking curve above. Its seconds in each zone, and the time when it came off, are exact too.
 - A panel is good exactly when those times and that heat are all within the limits. A spoiled one is given every reason that applies, and no other.
@@ -92,12 +92,12 @@ These hold for the shared line and for every trial, whatever callers load and se
 - `PANEL` describes the panel that was asked for, whether it's waiting, hanging or finished. `RESULTS` and `CHAIN` list the right panels, in order. All three give the figures above, and `STATUS` gives the line's settings and its true totals of good and spoiled panels.
 - The copy that's made for a trial has the whole line and its totals, and none of its reports. A query or a request in a trial makes no change to the shared line, and any other command is a single change to it.
 
-**Where the proofs stop.** They begin with a request that has been parsed, and end with the text of its reply. They're about requests that complete, so they don't rule out a panic: counters are checked for overflow at run time. They take the cleaning gaps and each color's baking limit from the program's own table, and rely on Stet's `shared_state` to apply each change whole.
+**Where the proofs stop.** They begin with a request that has been parsed and given to a trial or the shared line, and end with the text of that line's reply. They're about requests that complete, so they don't rule out a panic: counters are checked for overflow at run time. They take the cleaning gaps and each color's baking limit from the program's own table, and rely on Stet's `shared_state` to apply each change whole.
 
 **Only tested.** Two callers send generated requests, of every kind but `COLORS`, and each reply is compared with a separate, plain model of the line. That checks what's proved, and also:
 - that each request is parsed as the right one, and is given to the caller's trial or the shared line as it should be
 - that `TRIAL` copies the shared line as it is at that moment
 - the numbers in the table of colors, and the starting settings
-- the total of `gap_hooks`, the order of a panel's reasons, and the names of the zones
+- the order of a panel's reasons, and the names of the zones
 
 Other tests cover `COLORS`, bad requests and the wording of errors, the limits on a line's length and on silence, callers that act at once, the largest requests, and a full server.

@@ -28,7 +28,7 @@ pub type Line {
   pub readonly oven: Oven = Oven.new(),
   pub readonly chain: Chain = Chain.new(),
   pub readonly waiting: Deque<Color> = Deque(),
-  pub readonly gap_hooks: Size = 0,  // how many hooks left empty while a panel was waiting
+  pub readonly gap_hooks: Size = 0,  // how many hooks a waiting panel has had to let pass
   // The color of every panel that was ever loaded, in order.
   pub readonly loaded: ProofOnly<List<Color>> = proof_only([]),
   // The hook of every panel that was ever hung, in order.
