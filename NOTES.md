@@ -1,23 +1,27 @@
 # Notes
 
 ## Open questions
-- **What are the real line's numbers?** SPEC.md gives no zone lengths, colors, cleaning gaps or baking curve. The ones in README.md are made up to be plausible, and should be replaced with the factory's before anyone plans by them.
-- **Should the line run by the wall clock?** It doesn't. Time passes only when a caller asks, so that a scheduler can play a whole shift at once and always get the same answer.
-- **Should the line outlive a restart, or ask who is calling?** SPEC.md asks for neither. A restart begins with an empty line, and anyone who can connect may run it.
-- **Should a connection start on the shared line?** It does, and a change there can't be undone. So a scheduler that reconnects after losing its trial, or sends on after a mistyped `TRIAL`, changes the shared line. The alternative is to refuse changes until a caller has said `LIVE` or `TRIAL`.
-- **Should a new panel take an empty hook that's already at the loading station?** It doesn't, even if the chain is stopped. It waits for the next hook, which makes it one hook later (15 s at speed 4), and `gap_hooks` doesn't count that. The alternative is for `LOAD` to hang it at once.
+None.
 
 ## Rules that must always hold
-1. A new color never reaches the booth before enough empty hooks have passed for cleaning.
+1. A new color never reaches the booth before enough empty hooks have passed for cleaning, however orders are moved, canceled or remade.
 2. A panel is judged on the heat it actually received, including during stops.
-3. Panels come off in exactly the order they were hung, each one once, in the color it was loaded for.
-4. A color change costs only its cleaning gap: any other hook that arrives while a panel waits is given one.
+3. Panels come off in exactly the order they were hung, each one once, in the color it was loaded or ordered in. No request about orders changes a hanging panel.
+4. A hook only stays empty for the next panel's cleaning, or because no panel waits. The next panel is the first from `LOAD`, or else one from the first order in the book that has one waiting.
 5. A stopped chain moves nothing.
 6. A panel is called good only if nothing spoiled it, and a spoiled one comes with every reason.
+7. An order never gets more good panels than its count, and unless it's canceled, it's done exactly when it has that many.
+8. Each panel counts once, for the order that it was hung for. A panel from `LOAD` counts for none.
 
 ## Other rules
+- The zones' lengths, the colors, the cleaning gaps and the baking curve are made up, and the owner has chosen to keep them.
+- A restart begins with an empty line and an empty book.
+- A connection starts on the shared line, even if its caller has just lost a trial.
 - A spoiled panel stays on its hook, and is still sprayed and baked. It's only judged when it comes off.
-- A panel that's been loaded can't be canceled or moved up the queue.
+- A panel from `LOAD` can't be canceled or moved up the queue.
+- An order whose panels are all hanging is still open, so it can be canceled, with `dropped=0`. It then stays canceled, even if they all come off good.
+- A gap counts for the order that was next when the hook arrived, even if another panel is hung after that gap. Purging the order leaves the line's totals as they are.
+- A name that's used again after a purge starts from nothing, but the earlier order's panels still show that name.
 - The booth starts clean, so the first color needs no gap. Cleaning is counted in hooks, so a stop doesn't clean it.
 - A chain that's stopped or changes speed between two hooks keeps the distance that it has covered.
 - The oven's steps fall on the multiples of 6 seconds on the line's clock, whenever its target was set.
