@@ -7,10 +7,12 @@ import ./results { Tally, count_spoiled }
 pub fn carry_out(edit plant: Plant, command: Command) -> Text fails Refusal {
   spec was = old plant.line
 
-  // Only a full queue or a stopped chain can refuse a request, and then nothing changes.
+  // A request is only refused for these reasons, and then nothing changes.
   claim match command {
     :load(count, _) if was.waiting.size + count > 20_000 => fails Refusal.queue_full
     :finish if was.is_stopped => fails Refusal.chain_stopped
+    :order(terms) if was.book.has(terms.name) => fails Refusal.name_taken
+    :order(_) if was.book.orders.size == 250 => fails Refusal.book_full
     else => succeeds
   }
 
@@ -29,6 +31,7 @@ pub fn carry_out(edit plant: Plant, command: Command) -> Text fails Refusal {
       :run(seconds) => line.has_only_run_since(was) and line.clock == was.clock + seconds
       :finish => line.has_only_run_since(was)
         and (line.panels_left() == 0 or line.clock == was.clock + 86_400)
+      :order(_) => line.has_only_changed_book_since(was)
     }
   }
 
@@ -55,6 +58,7 @@ pub fn carry_out(edit plant: Plant, command: Command) -> Text fails Refusal {
       :run(_) | :finish => result
         == "OK time={line.clock} good={reports.size - spoiled} spoiled={spoiled} left={left}\n"
       :speed(_) | :heat(_) | :stop | :start => result == "OK\n"
+      :order(_) => result == "OK place={line.book.orders.size}\n"
     }
   }
 
@@ -69,6 +73,7 @@ pub fn carry_out(edit plant: Plant, command: Command) -> Text fails Refusal {
     :start => plant.start()
     :run(seconds) => return describe_run(plant.run(seconds), plant)
     :finish => return describe_run(plant.finish(), plant)
+    :order(terms) => return "OK place={plant.add_order(terms)}\n"
   }
 
   "OK\n"

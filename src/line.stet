@@ -1,7 +1,9 @@
 // The whole line: its clock, its controls, and the panels that wait to be hung. Nothing here reads
 // a real clock, so the same commands always give the same results.
+import ./book { Book }
 import ./chain { Chain, Second, has_true_times, heat_received }
 import ./colors { Color, cleaning_hooks }
+import ./order { Terms }
 import ./oven { Oven, Temperature, seconds_per_degree }
 import ./panel { Panel }
 import ./refusal { Refusal }
@@ -28,6 +30,7 @@ pub type Line {
   pub readonly oven: Oven = Oven.new(),
   pub readonly chain: Chain = Chain.new(),
   pub readonly waiting: Deque<Color> = Deque(),
+  pub readonly book: Book = Book.new(),
   pub readonly gap_hooks: Size = 0,  // how many hooks a waiting panel has had to let pass
   // The color of every panel that was ever loaded, in order.
   pub readonly loaded: ProofOnly<List<Color>> = proof_only([]),
@@ -107,6 +110,13 @@ pub fn Line.load(edit self, count: PanelCount, color: Color) -> Int fails Refusa
   @loaded = proof_only(@loaded + List.filled(count, color))
   first
 }
+
+// Nothing has changed since `start` but the book. So no hanging panel has.
+pub spec fn Line.has_only_changed_book_since(self, start: Line) -> Bool {
+  identical(self, Line { ..start, book: @book })
+}
+
+pub fn Line.add_order(edit self, terms: Terms) -> Int fails Refusal { @book.add(terms) }
 
 // **Order.** Each panel that came off after the first `earlier` ones is reported once, in its turn
 // and in the color that it was loaded for.

@@ -278,3 +278,57 @@ test "a shutdown doesn't wait for an idle caller" with scenarios {
     expect elapsed_ms < 1000
   })
 }
+
+test "ORDERS lists the book in sequence, with names in lower case" with scenarios {
+  with_server(() => {
+    expect send("a", "ORDERS") == "OK lines=0"
+    expect send("a", "ORDER Doors 1 black 0") == "OK place=1"
+    expect send("b", "order Top-Lids-0123456789Z 20000 WHITE 1000000000") == "OK place=2"
+    expect send("a", "ORDERS") == """
+      OK lines=2
+      order=doors color=black count=1 due=0 state=open waiting=1 hanging=0 good=0 spoiled=0 gap_hooks=0
+      order=top-lids-0123456789z color=white count=20000 due=1000000000 state=open waiting=20000 hanging=0 good=0 spoiled=0 gap_hooks=0
+      """
+  })
+}
+
+test "an order with a bad argument is refused, even if its name is taken" with scenarios {
+  with_server(() => {
+    _ = send("a", "TRIAL\nORDER a 1 red 0")
+    before = send("a", "ORDERS")
+    for arguments in [
+      "a_b 1 red 0",
+      "tür 1 red 0",
+      "{"a".repeat(21)} 1 red 0",
+      "a 0 red 0",
+      "a 20001 red 0",
+      "a 1 mauve 0",
+      "a 1 red -1",
+      "a 1 red 1000000001",
+      "a 1 red",
+      "a 1 red 0 0",
+    ] {
+      expect send("a", "ORDER {arguments}")
+        == "ERR usage ORDER <name> <1-20000> <color> <0-1000000000>"
+    }
+
+    expect send("a", "ORDERS all") == "ERR usage ORDERS"
+    expect send("a", "ORDERS") == before
+  })
+}
+
+test "the book holds 250 orders, each with its own name" with scenarios {
+  with_server(() => {
+    for n in 1..=250 { expect send("a", "ORDER n{n} 20000 red 0") == "OK place={n}" }
+    expect send("a", "ORDER x 1 red 0") == "ERR book_full"
+    expect send("a", "ORDER n1 1 red 0") == "ERR name_taken"
+  })
+}
+
+test "of the callers that order under one name at once, only one gets it" with scenarios {
+  with_server(() => {
+    replies =
+      simulate(only: [], () => tasks.map_index(3, i => send("caller-{i}", "ORDER a 1 red {i}")))
+    expect replies.sorted() == ["ERR name_taken", "ERR name_taken", "OK place=1"]
+  })
+}

@@ -2,6 +2,7 @@
 import shared_state { SharedState, Visitor }
 import ./colors { Color }
 import ./line { Line, PanelCount, RunSeconds, Speed }
+import ./order { Terms }
 import ./oven { Temperature }
 import ./refusal { Refusal }
 import ./results { Results, Tally }
@@ -36,6 +37,8 @@ pub fn Plant.for_trial(self) -> Plant {
 pub fn Plant.load(edit self, count: PanelCount, color: Color) -> Int fails Refusal {
   @line.load(count, color)
 }
+
+pub fn Plant.add_order(edit self, terms: Terms) -> Int fails Refusal { @line.add_order(terms) }
 
 pub fn Plant.set_speed(edit self, speed: Speed) { @line.set_speed(speed) }
 

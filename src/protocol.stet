@@ -1,6 +1,7 @@
 // Parses a line into a request.
 import ./colors { Color }
 import ./line { PanelCount, RunSeconds, Speed }
+import ./order { DueTime, OrderCount, OrderName, Terms }
 import ./oven { Temperature }
 
 pub type Request = change(Command) | read(Query) | trial | live
@@ -13,8 +14,9 @@ pub type Command =
   | start
   | run(RunSeconds)
   | finish
+  | order(Terms)
 
-pub type Query = colors | status | chain | panel(PanelNumber) | results(first: PanelNumber)
+pub type Query = colors | status | chain | orders | panel(PanelNumber) | results(first: PanelNumber)
 pub type PanelNumber = Int where it >= 1
 
 pub type ParseError = unknown_command | bad_arguments(usage: Text)
@@ -34,10 +36,12 @@ table Verb | usage: Str {
   start    | "START"
   run      | "RUN <1-86400>"
   finish   | "FINISH"
+  order    | "ORDER <name> <1-20000> <color> <0-1000000000>"
   trial    | "TRIAL"
   live     | "LIVE"
   status   | "STATUS"
   chain    | "CHAIN"
+  orders   | "ORDERS"
   panel    | "PANEL <number>"
   results  | "RESULTS <first number>"
   colors   | "COLORS"
@@ -53,10 +57,17 @@ fn parse_arguments(verb: Verb, arguments: [Str]) -> Request? {
     (:start, []) => :change(:start)
     (:run, [seconds]) => :change(:run(try RunSeconds.of(try number(seconds))))
     (:finish, []) => :change(:finish)
+    (:order, [name, count, color, due]) => :change(:order(Terms {
+      name: try OrderName.of(name),
+      count: try OrderCount.of(try number(count)),
+      color: try Color.from_name(color),
+      due: try DueTime.of(try number(due)),
+    }))
     (:trial, []) => :trial
     (:live, []) => :live
     (:status, []) => :read(:status)
     (:chain, []) => :read(:chain)
+    (:orders, []) => :read(:orders)
     (:panel, [panel]) => :read(:panel(try PanelNumber.of(try number(panel))))
     (:results, [first]) => :read(:results(try PanelNumber.of(try number(first))))
     (:colors, []) => :read(:colors)

@@ -2,6 +2,7 @@
 import ./colors { Color, cleaning_hooks }
 import ./layout { zone_at }
 import ./line { Line, Report }
+import ./order { Order, Terms }
 import ./panel { Exposure, Panel }
 import ./plant { Plant }
 import ./protocol { PanelNumber, Query }
@@ -28,6 +29,7 @@ pub fn answer(plant: Plant, query: Query) -> Text fails Refusal {
       :colors => true  // This one never changes, and a test has all of it.
       :status => result == replies.status_reply(plant)
       :chain => result == replies.chain_reply(line)
+      :orders => result == replies.orders_reply(line)
       :panel(number) => result == "OK " + replies.panel_row(line, number) + "\n"
       :results(first) => result == replies.results_reply(line, first)
     }
@@ -37,6 +39,7 @@ pub fn answer(plant: Plant, query: Query) -> Text fails Refusal {
     :colors => palette()
     :status => status(plant)
     :chain => listing(plant.line.chain.panels.map(panel => describe_hanging(plant.line, panel)))
+    :orders => listing(plant.line.book.orders.map(describe_order))
     :panel(number) => "OK {describe_panel(plant, number)}\n"
     :results(first) =>
       listing(plant.results.reports_from(first, results_per_page).map(describe_report))
@@ -100,6 +103,16 @@ fn describe(panel: Panel, state: Str) -> Text {
   seconds = "wash={wash} dryer={dryer} booth={booth} flash_off={flash_off} oven={oven}"
   bake = panel.exposure.bake_percent()
   "panel={panel.number} color={panel.color.name} {state} {seconds} bake={bake}"
+}
+
+fn describe_order(order: Order) -> Text {
+  claim result == replies.order_row(order)
+
+  Terms { name, count, color, due } = order.terms
+  terms = "order={name} color={color.name} count={count} due={due}"
+  left = "waiting={order.waiting()} hanging={order.hanging}"
+  totals = "good={order.good} spoiled={order.spoiled} gap_hooks={order.gap_hooks}"
+  "{terms} state=open {left} {totals}"
 }
 
 fn palette() -> Text {

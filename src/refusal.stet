@@ -5,6 +5,8 @@ pub type Refusal =
   | chain_stopped           // A stopped chain would never finish.
   | no_such_panel           // No panel with that number has been loaded.
   | forgotten(oldest: Int)  // That report is no longer kept.
+  | name_taken              // An order in the book has that name.
+  | book_full               // The book has no room for another order.
 
 pub fn Refusal.reply(self) -> Text {
   match self {
@@ -12,5 +14,7 @@ pub fn Refusal.reply(self) -> Text {
     :chain_stopped => "ERR chain_stopped\n"
     :no_such_panel => "ERR no_such_panel\n"
     :forgotten(oldest) => "ERR forgotten oldest={oldest}\n"
+    :name_taken => "ERR name_taken\n"
+    :book_full => "ERR book_full\n"
   }
 }

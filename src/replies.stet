@@ -2,6 +2,7 @@
 // it shares no wording with the code, so that a slip there is caught.
 import ./layout { zone_at }
 import ./line { Line, Report }
+import ./order { Order }
 import ./panel { Panel }
 import ./plant { Plant }
 import ./results { count_spoiled }
@@ -19,6 +20,17 @@ pub spec fn status_reply(plant: Plant) -> [u8] {
 
 pub spec fn chain_reply(line: Line) -> [u8] {
   listing_reply(line.chain.panels.map(panel => hanging_row(line, panel)))
+}
+
+pub spec fn orders_reply(line: Line) -> [u8] {
+  listing_reply(line.book.orders.map(order => order_row(order)))
+}
+
+pub spec fn order_row(order: Order) -> [u8] {
+  terms = order.terms
+  "order={terms.name} color={terms.color.name} count={terms.count} due={terms.due}"
+    + " state=open waiting={terms.count - order.good - order.hanging} hanging={order.hanging}"
+    + " good={order.good} spoiled={order.spoiled} gap_hooks={order.gap_hooks}"
 }
 
 pub spec fn results_reply(line: Line, first: Int) -> [u8] {
