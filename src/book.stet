@@ -1,5 +1,6 @@
 // The book of orders, in the sequence that they're served.
 import ./order { Order, Terms }
+import ./panel { Panel }
 import ./refusal { Refusal }
 
 const max_orders = 250
@@ -18,4 +19,21 @@ pub fn Book.add(edit self, terms: Terms) -> Int fails Refusal {
   if @orders.size == max_orders { fail Refusal.book_full }
   @orders.push(Order { terms })
   @orders.size
+}
+
+// How many panels the orders want hung.
+pub fn Book.waiting(self) -> Int { @orders.sum(order => order.waiting()) }
+
+// The index of the first order that has a panel waiting.
+pub fn Book.next(self) -> Size? { @orders.find_where(order => order.waiting() > 0) }
+
+pub fn Book.count_hung(edit self, index: Size) { @orders[index].hanging += 1 }
+
+pub fn Book.count_gap(edit self, index: Size) { @orders[index].gap_hooks += 1 }
+
+// Counts a panel that came off at `time` for its order, if it has one.
+pub fn Book.count_finished(edit self, panel: Panel, time: Size) {
+  name = panel.order else return
+  index = @index_of(name) else panic("an order stays in the book while it has a panel hanging")
+  @orders[index].count_finished(panel.defects().is_empty(), time)
 }

@@ -3,6 +3,7 @@
 import ./booth { Booth }
 import ./colors { Color, cleaning_hooks }
 import ./layout { booth_position, unloading_position, zone_at }
+import ./order { OrderName }
 import ./oven { Temperature, heat_per_second }
 import ./panel { Panel }
 
@@ -83,11 +84,11 @@ pub fn Chain.can_hang(self, color: Color) -> Bool {
 }
 
 // Hangs a panel at the loading station, unless that hook has to stay as it is.
-pub fn Chain.try_hang(edit self, color: Color) -> Bool {
+pub fn Chain.try_hang(edit self, color: Color, order: OrderName? = none) -> Bool {
   claim result == (old self).can_hang(color)
 
   if not @can_hang(color) { return false }
-  @panels.push(Panel { number: @hung() + 1, color, hook: @moves })
+  @panels.push(Panel { number: @hung() + 1, color, hook: @moves, order })
   true
 }
 

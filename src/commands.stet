@@ -52,7 +52,7 @@ pub fn carry_out(edit plant: Plant, command: Command) -> Text fails Refusal {
     spec line = plant.line
     spec reports = line.reported[was.reported.size..]
     spec spoiled = count_spoiled(reports)
-    spec left = line.loaded.size - line.reported.size
+    spec left = line.loaded.size - line.reported.size + line.book.waiting()
     match command {
       :load(_, _) => result == "OK first={was.loaded.size + 1} last={line.loaded.size}\n"
       :run(_) | :finish => result

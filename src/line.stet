@@ -29,10 +29,11 @@ pub type Line {
   pub readonly travel: Travel = 0,
   pub readonly oven: Oven = Oven.new(),
   pub readonly chain: Chain = Chain.new(),
-  pub readonly waiting: Deque<Color> = Deque(),
+  pub readonly waiting: Deque<Color> = Deque(),  // from LOAD, and ahead of every order
   pub readonly book: Book = Book.new(),
   pub readonly gap_hooks: Size = 0,  // how many hooks a waiting panel has had to let pass
-  // The color of every panel that was ever loaded, in order.
+  // The color of every panel that has a number, in order. A panel from LOAD gets its number at
+  // once, and an order's when it's hung.
   pub readonly loaded: ProofOnly<List<Color>> = proof_only([]),
   // The hook of every panel that was ever hung, in order.
   pub readonly hooks: ProofOnly<List<Int>> = proof_only([]),
@@ -203,8 +204,11 @@ pub fn Line.run(edit self, seconds: RunSeconds) -> List<Report> {
   finished
 }
 
+// How many panels wait to be hung, from LOAD and for orders.
+pub fn Line.panels_waiting(self) -> Int { @waiting.size + @book.waiting() }
+
 // How many panels are waiting or hanging.
-pub fn Line.panels_left(self) -> Int { @waiting.size + @chain.panels.size }
+pub fn Line.panels_left(self) -> Int { @panels_waiting() + @chain.panels.size }
 
 // Runs until the last panel has come off, or for as long as one run can last.
 pub fn Line.finish(edit self) -> List<Report> fails Refusal {
@@ -232,7 +236,8 @@ pub fn Line.finish(edit self) -> List<Report> fails Refusal {
   if @is_stopped { fail Refusal.chain_stopped }
   var finished = List<Report>()
   for _ in 0..max_run_seconds {
-    if @panels_left() == 0 { break }
+    // The chain is looked at first, to save adding up the book every second.
+    if @chain.panels.is_empty() and @panels_waiting() == 0 { break }
     finished.append(@run(1))
   }
 
@@ -265,12 +270,25 @@ fn Line.tick(edit self) -> Report? {
   @travel = travel % 60
   if travel < 60 { return none }
 
+  // A spoiled panel is counted first, so that its remake can take the hook that has just arrived.
   finished = @chain.advance()
+  if finished is some(panel) { @book.count_finished(panel, @clock) }
+
   if @waiting.first() is some(color) {
     if @chain.try_hang(color) {
       @waiting.pop_front()
       @hooks = proof_only(@hooks + [@chain.moves])
     } else {
+      @gap_hooks += 1
+    }
+  } else if @book.next() is some(index) {
+    Terms { name, color, .. } = @book.orders[index].terms
+    if @chain.try_hang(color, name) {
+      @book.count_hung(index)
+      @loaded = proof_only(@loaded + [color])
+      @hooks = proof_only(@hooks + [@chain.moves])
+    } else {
+      @book.count_gap(index)
       @gap_hooks += 1
     }
   }

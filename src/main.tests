@@ -322,6 +322,10 @@ test "the book holds 250 orders, each with its own name" with scenarios {
     for n in 1..=250 { expect send("a", "ORDER n{n} 20000 red 0") == "OK place={n}" }
     expect send("a", "ORDER x 1 red 0") == "ERR book_full"
     expect send("a", "ORDER n1 1 red 0") == "ERR name_taken"
+
+    // The orders' panels don't count toward LOAD's limit.
+    expect send("a", "LOAD 20000 red") == "OK first=1 last=20000"
+    expect send("a", "STATUS").contains(" waiting=5020000 ")
   })
 }
 
@@ -330,5 +334,69 @@ test "of the callers that order under one name at once, only one gets it" with s
     replies =
       simulate(only: [], () => tasks.map_index(3, i => send("caller-{i}", "ORDER a 1 red {i}")))
     expect replies.sorted() == ["ERR name_taken", "ERR name_taken", "OK place=1"]
+  })
+}
+
+test "ORDERS shows what a sequence makes late" with scenarios {
+  with_server(() => {
+    expect send("a", "ORDER Doors 10 black 1400") == "OK place=1"
+    expect send("a", "ORDER lids 10 white 1500") == "OK place=2"
+    expect send("a", "FINISH") == "OK time=1665 good=20 spoiled=0 left=0"
+    expect send("a", "ORDERS") == """
+      OK lines=2
+      order=doors color=black count=10 due=1400 state=done waiting=0 hanging=0 good=10 spoiled=0 gap_hooks=0 finished=1350 late=0
+      order=lids color=white count=10 due=1500 state=done waiting=0 hanging=0 good=10 spoiled=0 gap_hooks=11 finished=1665 late=165
+      """
+    expect send("a", "PANEL 11")
+      == "OK panel=11 color=white state=good time=1530 wash=120 dryer=150 booth=15 flash_off=180 oven=600 bake=100 order=lids"
+  })
+}
+
+test "a remake costs two color changes" with scenarios {
+  with_server(() => {
+    _ = send("a", "ORDER a 1 white 2000\nORDER b 100 black 3000\nRUN 300\nSTOP\nRUN 100\nSTART")
+    expect send("a", "FINISH") == "OK time=3085 good=101 spoiled=1 left=0"
+    expect send("a", "PANEL 1").contains(" state=spoiled reasons=runs time=1315 ")
+    expect send("a", "PANEL 78").ends_with(" order=a")
+    expect send("a", "ORDERS") == """
+      OK lines=2
+      order=a color=white count=1 due=2000 state=done waiting=0 hanging=0 good=1 spoiled=1 gap_hooks=11 finished=2680 late=680
+      order=b color=black count=100 due=3000 state=done waiting=0 hanging=0 good=100 spoiled=0 gap_hooks=6 finished=3085 late=85
+      """
+    expect send("a", "STATUS").contains(" gap_hooks=17 ")
+  })
+}
+
+test "a remake takes the hook that arrives as the spoiled panel comes off, without end"
+    with scenarios {
+  with_server(() => {
+    _ = send("a", "ORDER a 1 red 0\nSPEED 10")
+    expect send("a", "RUN 486") == "OK time=486 good=0 spoiled=1 left=1"
+    remake = "panel=2 color=red state=hanging position=0 zone=loading wash=0 dryer=0 booth=0 flash_off=0 oven=0 bake=0 order=a"
+    expect send("a", "PANEL 2") == "OK {remake}"
+    expect send("a", "CHAIN") == "OK lines=1\n{remake}"
+    expect send("a", "RESULTS 1").ends_with(" bake=40 order=a")
+    expect send("a", "FINISH") == "OK time=86886 good=0 spoiled=180 left=1"
+  })
+}
+
+test "panels from LOAD go first, and belong to no order" with scenarios {
+  with_server(() => {
+    _ = send("a", "ORDER a 5 red 0\nRUN 30")
+    expect send("a", "LOAD 2 blue") == "OK first=3 last=4"
+    expect send("a", "STATUS").contains(" waiting=5 hanging=2 ")
+    expect send("a", "PANEL 5") == "ERR no_such_panel"
+    expect send("a", "FINISH") == "OK time=1425 good=7 spoiled=0 left=0"
+    expect send("a", "ORDERS").ends_with(" gap_hooks=5 finished=1425 late=1425")
+    expect send("a", "PANEL 4").ends_with(" bake=100")
+    expect send("a", "PANEL 5").ends_with(" bake=100 order=a")
+  })
+}
+
+test "a hook that's left empty for one order isn't given to a later one" with scenarios {
+  with_server(() => {
+    _ = send("a", "ORDER a 1 black 0\nORDER b 1 white 0\nORDER c 1 black 0")
+    expect send("a", "RUN 180") == "OK time=180 good=0 spoiled=0 left=3"
+    expect send("a", "STATUS").contains(" waiting=2 hanging=1 gap_hooks=11 ")
   })
 }

@@ -10,13 +10,24 @@ pub type DueTime = Int where 0 <= it <= 1_000_000_000  // on the line's clock
 // What a caller asks for. The count is of good panels.
 pub data Terms { name: OrderName, count: OrderCount, color: Color, due: DueTime }
 
+// A done order has the time when its last good panel came off.
+pub type OrderState = open | done(finished: Size)
+
 pub data Order {
   terms: Terms,
+  state: OrderState = :open,
   hanging: Size = 0,
   good: Size = 0,
   spoiled: Size = 0,
   gap_hooks: Size = 0,  // how many hooks its next panel has had to let pass
 }
 
-// How many more panels it wants hung.
+// How many more panels it wants hung. A spoiled panel is neither good nor hanging, so it's remade.
 pub fn Order.waiting(self) -> Int { @terms.count - @good - @hanging }
+
+// Counts one of its panels, which came off at `time`.
+pub fn Order.count_finished(edit self, is_good: Bool, time: Size) {
+  @hanging -= 1
+  if is_good { @good += 1 } else { @spoiled += 1 }
+  if @good == @terms.count { @state = :done(time) }
+}

@@ -1,12 +1,14 @@
 // One panel, from the moment that it's hung: what it goes through, and how it's judged.
 import ./colors { Color }
 import ./layout { Zone }
+import ./order { OrderName }
 import ./oven { Temperature, full_bake, heat_per_second }
 
 pub data Panel {
   number: Int,  // Panels count from 1, in the order they were hung.
   color: Color,
-  hook: Int,  // How many moves the chain had made when this panel was hung.
+  hook: Int,                 // How many moves the chain had made when this panel was hung.
+  order: OrderName? = none,  // the order that it was hung for, unless it came from LOAD
   exposure: Exposure = Exposure {},
 }
 

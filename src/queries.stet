@@ -55,7 +55,7 @@ fn status(plant: Plant) -> Text {
     "time={line.clock} chain={if line.is_stopped { "stopped" } else { "running" }}",
     "speed={line.speed} heat={line.oven.target} temperature={line.oven.temperature}",
     "booth={line.chain.booth.color?.name else "clean"}",
-    "waiting={line.waiting.size} hanging={line.chain.panels.size} gap_hooks={line.gap_hooks}",
+    "waiting={line.panels_waiting()} hanging={line.chain.panels.size} gap_hooks={line.gap_hooks}",
     "good={line.chain.finished - plant.results.spoiled} spoiled={plant.results.spoiled}",
   ]
   "OK {fields.join(" ")}\n"
@@ -102,7 +102,8 @@ fn describe(panel: Panel, state: Str) -> Text {
   Exposure { wash, dryer, booth, flash_off, oven, .. } = panel.exposure
   seconds = "wash={wash} dryer={dryer} booth={booth} flash_off={flash_off} oven={oven}"
   bake = panel.exposure.bake_percent()
-  "panel={panel.number} color={panel.color.name} {state} {seconds} bake={bake}"
+  order = if panel.order is some(name) { " order={name}" } else { "" }
+  "panel={panel.number} color={panel.color.name} {state} {seconds} bake={bake}{order}"
 }
 
 fn describe_order(order: Order) -> Text {
@@ -112,7 +113,11 @@ fn describe_order(order: Order) -> Text {
   terms = "order={name} color={color.name} count={count} due={due}"
   left = "waiting={order.waiting()} hanging={order.hanging}"
   totals = "good={order.good} spoiled={order.spoiled} gap_hooks={order.gap_hooks}"
-  "{terms} state=open {left} {totals}"
+  match order.state {
+    :open => "{terms} state=open {left} {totals}"
+    :done(finished) =>
+      "{terms} state=done {left} {totals} finished={finished} late={max(finished - due, 0)}"
+  }
 }
 
 fn palette() -> Text {

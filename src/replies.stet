@@ -10,11 +10,12 @@ import ./results { count_spoiled }
 pub spec fn status_reply(plant: Plant) -> [u8] {
   line = plant.line
   spoiled = count_spoiled(line.reported)
+  waiting = line.waiting.size + line.book.orders.sum(order => order.waiting())
   "OK line={if plant.is_trial { "trial" } else { "live" }}"
     + " time={line.clock} chain={if line.is_stopped { "stopped" } else { "running" }}"
     + " speed={line.speed} heat={line.oven.target} temperature={line.oven.temperature}"
     + " booth={line.chain.booth.color?.name else "clean"}"
-    + " waiting={line.waiting.size} hanging={line.chain.panels.size} gap_hooks={line.gap_hooks}"
+    + " waiting={waiting} hanging={line.chain.panels.size} gap_hooks={line.gap_hooks}"
     + " good={line.reported.size - spoiled} spoiled={spoiled}\n"
 }
 
@@ -28,9 +29,16 @@ pub spec fn orders_reply(line: Line) -> [u8] {
 
 pub spec fn order_row(order: Order) -> [u8] {
   terms = order.terms
-  "order={terms.name} color={terms.color.name} count={terms.count} due={terms.due}"
-    + " state=open waiting={terms.count - order.good - order.hanging} hanging={order.hanging}"
-    + " good={order.good} spoiled={order.spoiled} gap_hooks={order.gap_hooks}"
+  start = "order={terms.name} color={terms.color.name} count={terms.count} due={terms.due}"
+  totals = " hanging={order.hanging} good={order.good} spoiled={order.spoiled}"
+    + " gap_hooks={order.gap_hooks}"
+  match order.state {
+    :open => start + " state=open waiting={terms.count - order.good - order.hanging}" + totals
+    :done(time) => {
+      late = if time > terms.due { time - terms.due } else { 0 }
+      start + " state=done waiting=0" + totals + " finished={time} late={late}"
+    }
+  }
 }
 
 pub spec fn results_reply(line: Line, first: Int) -> [u8] {
@@ -69,6 +77,7 @@ pub spec fn row(panel: Panel, state: [u8]) -> [u8] {
     + state
     + " wash={exposure.wash} dryer={exposure.dryer} booth={exposure.booth}"
     + " flash_off={exposure.flash_off} oven={exposure.oven} bake={exposure.heat / 480}"
+    + if panel.order is some(name) { " order={name}" } else { "" }
 }
 
 pub spec fn listing_reply(rows: [[u8]]) -> [u8] {
