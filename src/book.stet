@@ -5,6 +5,8 @@ import ./refusal { Refusal }
 
 const max_orders = 250
 
+pub type Place = Int where 1 <= it <= max_orders
+
 pub type Book { pub readonly orders: List<Order> = [] }
 
 pub fn Book.new() -> Book { Book {} }
@@ -19,6 +21,15 @@ pub fn Book.add(edit self, terms: Terms) -> Int fails Refusal {
   if @orders.size == max_orders { fail Refusal.book_full }
   @orders.push(Order { terms })
   @orders.size
+}
+
+// Puts an order at a place, or last if the book is shorter, and returns the place that it got.
+pub fn Book.move(edit self, name: Str, place: Place) -> Int fails Refusal {
+  from = @index_of(name) else fail Refusal.no_such_order
+  to = min(place, @orders.size) - 1
+  order = @orders.remove(from)
+  @orders.insert(to, order)
+  to + 1
 }
 
 // How many panels the orders want hung.

@@ -13,6 +13,7 @@ pub fn carry_out(edit plant: Plant, command: Command) -> Text fails Refusal {
     :finish if was.is_stopped => fails Refusal.chain_stopped
     :order(terms) if was.book.has(terms.name) => fails Refusal.name_taken
     :order(_) if was.book.orders.size == 250 => fails Refusal.book_full
+    :move(name, _) if not was.book.has(name) => fails Refusal.no_such_order
     else => succeeds
   }
 
@@ -31,7 +32,7 @@ pub fn carry_out(edit plant: Plant, command: Command) -> Text fails Refusal {
       :run(seconds) => line.has_only_run_since(was) and line.clock == was.clock + seconds
       :finish => line.has_only_run_since(was)
         and (line.panels_left() == 0 or line.clock == was.clock + 86_400)
-      :order(_) => line.has_only_changed_book_since(was)
+      :order(_) | :move(_, _) => line.has_only_changed_book_since(was)
     }
   }
 
@@ -59,6 +60,7 @@ pub fn carry_out(edit plant: Plant, command: Command) -> Text fails Refusal {
         == "OK time={line.clock} good={reports.size - spoiled} spoiled={spoiled} left={left}\n"
       :speed(_) | :heat(_) | :stop | :start => result == "OK\n"
       :order(_) => result == "OK place={line.book.orders.size}\n"
+      :move(_, place) => result == "OK place={min(place, line.book.orders.size)}\n"
     }
   }
 
@@ -74,6 +76,7 @@ pub fn carry_out(edit plant: Plant, command: Command) -> Text fails Refusal {
     :run(seconds) => return describe_run(plant.run(seconds), plant)
     :finish => return describe_run(plant.finish(), plant)
     :order(terms) => return "OK place={plant.add_order(terms)}\n"
+    :move(name, place) => return "OK place={plant.move_order(name, place)}\n"
   }
 
   "OK\n"

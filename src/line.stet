@@ -1,6 +1,6 @@
 // The whole line: its clock, its controls, and the panels that wait to be hung. Nothing here reads
 // a real clock, so the same commands always give the same results.
-import ./book { Book }
+import ./book { Book, Place }
 import ./chain { Chain, Second, has_true_times, heat_received }
 import ./colors { Color, cleaning_hooks }
 import ./order { Terms }
@@ -118,6 +118,10 @@ pub spec fn Line.has_only_changed_book_since(self, start: Line) -> Bool {
 }
 
 pub fn Line.add_order(edit self, terms: Terms) -> Int fails Refusal { @book.add(terms) }
+
+pub fn Line.move_order(edit self, name: Str, place: Place) -> Int fails Refusal {
+  @book.move(name, place)
+}
 
 // **Order.** Each panel that came off after the first `earlier` ones is reported once, in its turn
 // and in the color that it was loaded for.

@@ -400,3 +400,49 @@ test "a hook that's left empty for one order isn't given to a later one" with sc
     expect send("a", "STATUS").contains(" waiting=2 hanging=1 gap_hooks=11 ")
   })
 }
+
+test "an order can be rushed in a trial, which has its own copy of the book" with scenarios {
+  with_server(() => {
+    _ = send("a", "ORDER Doors 10 black 1400\nORDER lids 10 white 1500\nTRIAL")
+    expect send("a", "MOVE lids 1") == "OK place=1"
+    expect send("a", "FINISH") == "OK time=1545 good=20 spoiled=0 left=0"
+    expect send("a", "ORDERS") == """
+      OK lines=2
+      order=lids color=white count=10 due=1500 state=done waiting=0 hanging=0 good=10 spoiled=0 gap_hooks=0 finished=1350 late=0
+      order=doors color=black count=10 due=1400 state=done waiting=0 hanging=0 good=10 spoiled=0 gap_hooks=3 finished=1545 late=145
+      """
+
+    _ = send("a", "LIVE")
+    expect send("a", "ORDERS") == """
+      OK lines=2
+      order=doors color=black count=10 due=1400 state=open waiting=10 hanging=0 good=0 spoiled=0 gap_hooks=0
+      order=lids color=white count=10 due=1500 state=open waiting=10 hanging=0 good=0 spoiled=0 gap_hooks=0
+      """
+  })
+}
+
+test "a move in the middle of a gap keeps the cleaning that's been done" with scenarios {
+  with_server(() => {
+    _ = send("a", "ORDER a 1 black 0\nORDER b 1 white 0\nORDER c 1 blue 0\nRUN 60")
+    expect send("a", "MOVE b 250") == "OK place=3"
+    expect send("a", "FINISH") == "OK time=1455 good=3 spoiled=0 left=0"
+    expect send("a", "ORDERS") == """
+      OK lines=3
+      order=a color=black count=1 due=0 state=done waiting=0 hanging=0 good=1 spoiled=0 gap_hooks=0 finished=1215 late=1215
+      order=c color=blue count=1 due=0 state=done waiting=0 hanging=0 good=1 spoiled=0 gap_hooks=2 finished=1305 late=1305
+      order=b color=white count=1 due=0 state=done waiting=0 hanging=0 good=1 spoiled=0 gap_hooks=12 finished=1455 late=1455
+      """
+
+    expect send("a", "MOVE A 2") == "OK place=2"  // A done order can be moved too.
+  })
+}
+
+test "MOVE judges its arguments before it looks for the order" with scenarios {
+  with_server(() => {
+    for arguments in ["a 0", "a 251", "a_b 1", "a"] {
+      expect send("a", "MOVE {arguments}") == "ERR usage MOVE <name> <1-250>"
+    }
+
+    expect send("a", "MOVE a 1") == "ERR no_such_order"
+  })
+}

@@ -1,5 +1,6 @@
 // A line, together with the reports on the panels that have come off it.
 import shared_state { SharedState, Visitor }
+import ./book { Place }
 import ./colors { Color }
 import ./line { Line, PanelCount, RunSeconds, Speed }
 import ./order { Terms }
@@ -39,6 +40,10 @@ pub fn Plant.load(edit self, count: PanelCount, color: Color) -> Int fails Refus
 }
 
 pub fn Plant.add_order(edit self, terms: Terms) -> Int fails Refusal { @line.add_order(terms) }
+
+pub fn Plant.move_order(edit self, name: Str, place: Place) -> Int fails Refusal {
+  @line.move_order(name, place)
+}
 
 pub fn Plant.set_speed(edit self, speed: Speed) { @line.set_speed(speed) }
 

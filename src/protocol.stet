@@ -1,4 +1,5 @@
 // Parses a line into a request.
+import ./book { Place }
 import ./colors { Color }
 import ./line { PanelCount, RunSeconds, Speed }
 import ./order { DueTime, OrderCount, OrderName, Terms }
@@ -15,6 +16,7 @@ pub type Command =
   | run(RunSeconds)
   | finish
   | order(Terms)
+  | move(OrderName, Place)
 
 pub type Query = colors | status | chain | orders | panel(PanelNumber) | results(first: PanelNumber)
 pub type PanelNumber = Int where it >= 1
@@ -37,6 +39,7 @@ table Verb | usage: Str {
   run      | "RUN <1-86400>"
   finish   | "FINISH"
   order    | "ORDER <name> <1-20000> <color> <0-1000000000>"
+  move     | "MOVE <name> <1-250>"
   trial    | "TRIAL"
   live     | "LIVE"
   status   | "STATUS"
@@ -63,6 +66,8 @@ fn parse_arguments(verb: Verb, arguments: [Str]) -> Request? {
       color: try Color.from_name(color),
       due: try DueTime.of(try number(due)),
     }))
+    (:move, [name, place]) =>
+      :change(:move(try OrderName.of(name), try Place.of(try number(place))))
     (:trial, []) => :trial
     (:live, []) => :live
     (:status, []) => :read(:status)

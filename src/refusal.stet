@@ -7,6 +7,7 @@ pub type Refusal =
   | forgotten(oldest: Int)  // That report is no longer kept.
   | name_taken              // An order in the book has that name.
   | book_full               // The book has no room for another order.
+  | no_such_order           // No order in the book has that name.
 
 pub fn Refusal.reply(self) -> Text {
   match self {
@@ -16,5 +17,6 @@ pub fn Refusal.reply(self) -> Text {
     :forgotten(oldest) => "ERR forgotten oldest={oldest}\n"
     :name_taken => "ERR name_taken\n"
     :book_full => "ERR book_full\n"
+    :no_such_order => "ERR no_such_order\n"
   }
 }
