@@ -13,6 +13,10 @@ pub fn Book.new() -> Book { Book {} }
 
 pub spec fn Book.has(self, name: Str) -> Bool { @orders.any(order => order.terms.name == name) }
 
+pub spec fn Book.has_open(self, name: Str) -> Bool {
+  @orders.any(order => order.terms.name == name and order.state is :open)
+}
+
 fn Book.index_of(self, name: Str) -> Size? { @orders.find_where(order => order.terms.name == name) }
 
 // Puts an order at the end, and returns its place.
@@ -30,6 +34,22 @@ pub fn Book.move(edit self, name: Str, place: Place) -> Int fails Refusal {
   order = @orders.remove(from)
   @orders.insert(to, order)
   to + 1
+}
+
+// Hangs nothing more for an open order, and returns how many of its panels were waiting.
+pub fn Book.cancel(edit self, name: Str) -> Int fails Refusal {
+  index = @index_of(name) else fail Refusal.no_such_order
+  if @orders[index].state is not :open { fail Refusal.order_closed }
+  dropped = @orders[index].waiting()
+  @orders[index].state = :canceled
+  dropped
+}
+
+// Removes the orders that nothing more can happen to, and returns how many there were.
+pub fn Book.purge(edit self) -> Int {
+  before = @orders.size
+  @orders.retain(order => order.state is :open or order.hanging > 0)
+  before - @orders.size
 }
 
 // How many panels the orders want hung.

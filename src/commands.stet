@@ -13,7 +13,8 @@ pub fn carry_out(edit plant: Plant, command: Command) -> Text fails Refusal {
     :finish if was.is_stopped => fails Refusal.chain_stopped
     :order(terms) if was.book.has(terms.name) => fails Refusal.name_taken
     :order(_) if was.book.orders.size == 250 => fails Refusal.book_full
-    :move(name, _) if not was.book.has(name) => fails Refusal.no_such_order
+    :move(name, _) | :cancel(name) if not was.book.has(name) => fails Refusal.no_such_order
+    :cancel(name) if not was.book.has_open(name) => fails Refusal.order_closed
     else => succeeds
   }
 
@@ -32,7 +33,7 @@ pub fn carry_out(edit plant: Plant, command: Command) -> Text fails Refusal {
       :run(seconds) => line.has_only_run_since(was) and line.clock == was.clock + seconds
       :finish => line.has_only_run_since(was)
         and (line.panels_left() == 0 or line.clock == was.clock + 86_400)
-      :order(_) | :move(_, _) => line.has_only_changed_book_since(was)
+      :order(_) | :move(_, _) | :cancel(_) | :purge => line.has_only_changed_book_since(was)
     }
   }
 
@@ -61,6 +62,8 @@ pub fn carry_out(edit plant: Plant, command: Command) -> Text fails Refusal {
       :speed(_) | :heat(_) | :stop | :start => result == "OK\n"
       :order(_) => result == "OK place={line.book.orders.size}\n"
       :move(_, place) => result == "OK place={min(place, line.book.orders.size)}\n"
+      :cancel(_) => result == "OK dropped={was.book.waiting() - line.book.waiting()}\n"
+      :purge => result == "OK purged={was.book.orders.size - line.book.orders.size}\n"
     }
   }
 
@@ -77,6 +80,8 @@ pub fn carry_out(edit plant: Plant, command: Command) -> Text fails Refusal {
     :finish => return describe_run(plant.finish(), plant)
     :order(terms) => return "OK place={plant.add_order(terms)}\n"
     :move(name, place) => return "OK place={plant.move_order(name, place)}\n"
+    :cancel(name) => return "OK dropped={plant.cancel_order(name)}\n"
+    :purge => return "OK purged={plant.purge_orders()}\n"
   }
 
   "OK\n"

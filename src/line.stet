@@ -123,6 +123,10 @@ pub fn Line.move_order(edit self, name: Str, place: Place) -> Int fails Refusal 
   @book.move(name, place)
 }
 
+pub fn Line.cancel_order(edit self, name: Str) -> Int fails Refusal { @book.cancel(name) }
+
+pub fn Line.purge_orders(edit self) -> Int { @book.purge() }
+
 // **Order.** Each panel that came off after the first `earlier` ones is reported once, in its turn
 // and in the color that it was loaded for.
 spec fn Line.reports_in_order(self, reports: [Report], earlier: Size) -> Bool {

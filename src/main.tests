@@ -446,3 +446,55 @@ test "MOVE judges its arguments before it looks for the order" with scenarios {
     expect send("a", "MOVE a 1") == "ERR no_such_order"
   })
 }
+
+test "a canceled order stays in the book until its panels are off and it's purged" with scenarios {
+  with_server(() => {
+    _ = send("a", "ORDER a 10 red 9000\nRUN 60")
+    expect send("a", "CANCEL a") == "OK dropped=6"
+    expect send("a", "PURGE") == "OK purged=0"
+    expect send("a", "ORDER A 1 red 0") == "ERR name_taken"
+    expect send("a", "CANCEL a") == "ERR order_closed"
+    expect send("a", "FINISH") == "OK time=1260 good=4 spoiled=0 left=0"
+    expect send("a", "ORDERS")
+      == "OK lines=1\norder=a color=red count=10 due=9000 state=canceled waiting=0 hanging=0 good=4 spoiled=0 gap_hooks=0"
+
+    expect send("a", "PURGE") == "OK purged=1"
+    expect send("a", "PANEL 4").ends_with(" order=a")
+    expect send("a", "MOVE a 1") == "ERR no_such_order"
+    expect send("a", "ORDER a 1 blue 0") == "OK place=1"
+  })
+}
+
+test "a canceled order is neither done nor remade, however its panels come off" with scenarios {
+  (speed, totals) = each((4, "good=2 spoiled=0"), (10, "good=0 spoiled=2"))
+  with_server(() => {
+    _ = send("a", "SPEED {speed}\nORDER a 2 red 0\nRUN 60")
+    expect send("a", "CANCEL a") == "OK dropped=0"
+    expect send("a", "FINISH").ends_with(" {totals} left=0")
+    expect send("a", "ORDERS").ends_with(" state=canceled waiting=0 hanging=0 {totals} gap_hooks=0")
+  })
+}
+
+test "a done order can't be canceled, and a purge keeps the open ones in sequence" with scenarios {
+  with_server(() => {
+    _ = send("a", "ORDER done 1 red 0\nFINISH\nORDER c 1 red 0\nORDER b 1 red 0\nORDER a 1 red 0")
+    expect send("a", "CANCEL done") == "ERR order_closed"
+    expect send("a", "CANCEL x") == "ERR no_such_order"
+    expect send("a", "CANCEL a_b") == "ERR usage CANCEL <name>"
+    expect send("a", "PURGE done") == "ERR usage PURGE"
+    expect send("a", "CANCEL B\nPURGE") == "OK dropped=1\nOK purged=2"
+    expect send("a", "ORDERS").lines().map(row => row.cut(' ').0) == ["OK", "order=c", "order=a"]
+  })
+}
+
+test "callers that cancel and run at once account for every panel of an order" with scenarios {
+  with_server(() => {
+    _ = send("a", "ORDER a 10 red 0")
+    requests = ["CANCEL a", "CANCEL a", "RUN 30", "RUN 45"]
+    replies = simulate(only: [], () => tasks.map_index(4, i => send("caller-{i}", requests[i])))
+    [refused, canceled] = replies[..2].sorted() else panic("two callers canceled")
+    expect refused == "ERR order_closed"
+    dropped = canceled.trim_prefix("OK dropped=").to_int() else panic("no caller canceled it")
+    expect send("a", "FINISH").ends_with(" good={10 - dropped} spoiled=0 left=0")
+  })
+}

@@ -11,7 +11,7 @@ pub type DueTime = Int where 0 <= it <= 1_000_000_000  // on the line's clock
 pub data Terms { name: OrderName, count: OrderCount, color: Color, due: DueTime }
 
 // A done order has the time when its last good panel came off.
-pub type OrderState = open | done(finished: Size)
+pub type OrderState = open | done(finished: Size) | canceled
 
 pub data Order {
   terms: Terms,
@@ -23,11 +23,13 @@ pub data Order {
 }
 
 // How many more panels it wants hung. A spoiled panel is neither good nor hanging, so it's remade.
-pub fn Order.waiting(self) -> Int { @terms.count - @good - @hanging }
+pub fn Order.waiting(self) -> Int {
+  if @state is :open { @terms.count - @good - @hanging } else { 0 }
+}
 
 // Counts one of its panels, which came off at `time`.
 pub fn Order.count_finished(edit self, is_good: Bool, time: Size) {
   @hanging -= 1
   if is_good { @good += 1 } else { @spoiled += 1 }
-  if @good == @terms.count { @state = :done(time) }
+  if @state is :open and @good == @terms.count { @state = :done(time) }
 }

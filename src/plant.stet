@@ -45,6 +45,10 @@ pub fn Plant.move_order(edit self, name: Str, place: Place) -> Int fails Refusal
   @line.move_order(name, place)
 }
 
+pub fn Plant.cancel_order(edit self, name: Str) -> Int fails Refusal { @line.cancel_order(name) }
+
+pub fn Plant.purge_orders(edit self) -> Int { @line.purge_orders() }
+
 pub fn Plant.set_speed(edit self, speed: Speed) { @line.set_speed(speed) }
 
 pub fn Plant.set_heat(edit self, target: Temperature) { @line.set_heat(target) }

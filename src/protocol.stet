@@ -17,6 +17,8 @@ pub type Command =
   | finish
   | order(Terms)
   | move(OrderName, Place)
+  | cancel(OrderName)
+  | purge
 
 pub type Query = colors | status | chain | orders | panel(PanelNumber) | results(first: PanelNumber)
 pub type PanelNumber = Int where it >= 1
@@ -40,6 +42,8 @@ table Verb | usage: Str {
   finish   | "FINISH"
   order    | "ORDER <name> <1-20000> <color> <0-1000000000>"
   move     | "MOVE <name> <1-250>"
+  cancel   | "CANCEL <name>"
+  purge    | "PURGE"
   trial    | "TRIAL"
   live     | "LIVE"
   status   | "STATUS"
@@ -68,6 +72,8 @@ fn parse_arguments(verb: Verb, arguments: [Str]) -> Request? {
     }))
     (:move, [name, place]) =>
       :change(:move(try OrderName.of(name), try Place.of(try number(place))))
+    (:cancel, [name]) => :change(:cancel(try OrderName.of(name)))
+    (:purge, []) => :change(:purge)
     (:trial, []) => :trial
     (:live, []) => :live
     (:status, []) => :read(:status)

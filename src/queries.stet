@@ -115,6 +115,7 @@ fn describe_order(order: Order) -> Text {
   totals = "good={order.good} spoiled={order.spoiled} gap_hooks={order.gap_hooks}"
   match order.state {
     :open => "{terms} state=open {left} {totals}"
+    :canceled => "{terms} state=canceled {left} {totals}"
     :done(finished) =>
       "{terms} state=done {left} {totals} finished={finished} late={max(finished - due, 0)}"
   }

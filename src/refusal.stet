@@ -8,6 +8,7 @@ pub type Refusal =
   | name_taken              // An order in the book has that name.
   | book_full               // The book has no room for another order.
   | no_such_order           // No order in the book has that name.
+  | order_closed            // That order is already done or canceled.
 
 pub fn Refusal.reply(self) -> Text {
   match self {
@@ -18,5 +19,6 @@ pub fn Refusal.reply(self) -> Text {
     :name_taken => "ERR name_taken\n"
     :book_full => "ERR book_full\n"
     :no_such_order => "ERR no_such_order\n"
+    :order_closed => "ERR order_closed\n"
   }
 }

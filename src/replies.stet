@@ -34,6 +34,7 @@ pub spec fn order_row(order: Order) -> [u8] {
     + " gap_hooks={order.gap_hooks}"
   match order.state {
     :open => start + " state=open waiting={terms.count - order.good - order.hanging}" + totals
+    :canceled => start + " state=canceled waiting=0" + totals
     :done(time) => {
       late = if time > terms.due { time - terms.due } else { 0 }
       start + " state=done waiting=0" + totals + " finished={time} late={late}"
