@@ -9,13 +9,30 @@ pub type ColorIndex = Int where 0 <= it < 5
 
 pub fn color_name(color: ColorIndex) -> Text { colors[color] }
 
-data ModelPanel { number: Int, color: ColorIndex, seconds_at: [Int; 80] = [0; 80], heat: Int = 0 }
+data ModelPanel {
+  number: Int,
+  color: ColorIndex,
+  order: Int? = none,
+  seconds_at: [Int; 80] = [0; 80],
+  heat: Int = 0,
+}
+
+data ModelOrder {
+  name: Text,
+  count: Int,
+  color: ColorIndex,
+  due: Int,
+  is_canceled: Bool = false,
+  good_times: List<Int> = [],
+  spoiled: Int = 0,
+  gap_hooks: Int = 0,
+}
 
 pub type Model {
   pub speed: Int = 4,
   pub target: Int = 180,
   pub is_stopped: Bool = false,
-  pub readonly loaded: Int = 0,
+  pub readonly loaded: Int = 0,  // how many panels have a number
   is_trial: Bool = false,
   reports: List<Text> = [],
   forgotten: Int = 0,  // how many of the reports came before this trial
@@ -28,6 +45,8 @@ pub type Model {
   empty_since_hung: Int = 0,
   last_sprayed: Text = "clean",
   gap_hooks: Int = 0,
+  orders: List<ModelOrder> = [],  // every order that was ever taken, which is known by its index
+  book: List<Int> = [],
 }
 
 pub fn Model.new() -> Model { Model {} }
@@ -44,6 +63,56 @@ pub fn Model.load(edit self, count: Int, color: ColorIndex) -> Text {
   "OK first={first} last={@loaded}\n"
 }
 
+pub fn Model.order(edit self, name: Str, count: Int, color: ColorIndex, due: Int) -> Text {
+  if @find(name) is not none { return "ERR name_taken\n" }
+  @book.push(@orders.size)
+  @orders.push(ModelOrder { name, count, color, due })
+  "OK place={@book.size}\n"
+}
+
+pub fn Model.move(edit self, name: Str, place: Int) -> Text {
+  id = @find(name) else return "ERR no_such_order\n"
+  others = @book.filter(other => other != id)
+  ahead = others.first_items(place - 1)
+  @book = ahead + [id] + others[ahead.size..]
+  "OK place={ahead.size + 1}\n"
+}
+
+pub fn Model.cancel(edit self, name: Str) -> Text {
+  id = @find(name) else return "ERR no_such_order\n"
+  if @state(id) != "open" { return "ERR order_closed\n" }
+  reply = "OK dropped={@waiting_for(id)}\n"
+  @orders[id].is_canceled = true
+  reply
+}
+
+pub fn Model.purge(edit self) -> Text {
+  purged = @book.filter(id => @state(id) != "open" and @hanging_for(id) == 0)
+  @book.retain(id => not purged.has(id))
+  "OK purged={purged.size}\n"
+}
+
+fn Model.find(self, name: Str) -> Int? { @book.filter(id => @orders[id].name == name).first() }
+
+fn Model.state(self, id: Int) -> Text {
+  order = @orders[id]
+  if order.is_canceled { return "canceled" }
+  if order.good_times.size == order.count { "done" } else { "open" }
+}
+
+fn Model.hanging_for(self, id: Int) -> Int {
+  @hooks.count(hook => hook is some(panel) and panel.order == id)
+}
+
+fn Model.waiting_for(self, id: Int) -> Int {
+  if @state(id) != "open" { return 0 }
+  @orders[id].count - @orders[id].good_times.size - @hanging_for(id)
+}
+
+fn Model.waiting(self) -> Int { @queue.size + @book.sum(id => @waiting_for(id)) }
+
+fn Model.left(self) -> Int { @waiting() + @hooks.count(hook => hook is not none) }
+
 pub fn Model.run(edit self, seconds: Int) -> Text {
   earlier = @reports.size
   for _ in 0..seconds { @pass_second() }
@@ -54,12 +123,12 @@ pub fn Model.finish(edit self) -> Text {
   if @is_stopped { return "ERR chain_stopped\n" }
   earlier = @reports.size
   deadline = @time + 86_400
-  while @reports.size < @loaded and @time < deadline { @pass_second() }
+  while (@reports.size < @loaded or @waiting() > 0) and @time < deadline { @pass_second() }
   @summary_after(earlier)
 }
 
 fn Model.summary_after(self, earlier: Int) -> Text {
-  "OK time={@time} {totals(@reports[earlier..])} left={@loaded - @reports.size}\n"
+  "OK time={@time} {totals(@reports[earlier..])} left={@left()}\n"
 }
 
 fn totals(reports: [Text]) -> Text {
@@ -87,23 +156,69 @@ fn Model.pass_second(edit self) {
 }
 
 fn Model.move_chain(edit self) {
-  if @hooks.remove(79) is some(panel) { @reports.push(report(panel, @time)) }
+  if @hooks.remove(79) is some(panel) { @take_off(panel) }
   @hooks.insert(0, none)
   if @hooks[19] is some(panel) { @last_sprayed = colors[panel.color] }
 
-  if @queue.first() is some(next) {
+  if @next_panel() is some(next) {
     needed = if @last_hung is some(last) { gaps[last][next.color] } else { 0 }
     if @empty_since_hung >= needed {
       @last_hung = next.color
       @empty_since_hung = 0
-      @hooks[0] = @queue.remove(0)
+      @hooks[0] = next
+      if next.order is none { _ = @queue.remove(0) } else { @loaded += 1 }
       return
     }
 
     @gap_hooks += 1
+    if next.order is some(id) { @orders[id].gap_hooks += 1 }
   }
 
   @empty_since_hung += 1
+}
+
+fn Model.take_off(edit self, panel: ModelPanel) {
+  text = @with_order(panel, report(panel, @time))
+  @reports.push(text)
+  id = panel.order else return
+  if text.contains("state=good") {
+    @orders[id].good_times.push(@time)
+  } else {
+    @orders[id].spoiled += 1
+  }
+}
+
+fn Model.next_panel(self) -> ModelPanel? {
+  if not @queue.is_empty() { return @queue[0] }
+  for id in @book {
+    if @waiting_for(id) > 0 {
+      return ModelPanel { number: @loaded + 1, color: @orders[id].color, order: id }
+    }
+  }
+
+  none
+}
+
+fn Model.with_order(self, panel: ModelPanel, line: Str) -> Text {
+  id = panel.order else return line
+  line.replace("\n", " order={@orders[id].name}\n")
+}
+
+pub fn Model.list_orders(self) -> Text {
+  listing(@book.map(id => {
+    ModelOrder { name, count, color, due, good_times, spoiled, gap_hooks, .. } = @orders[id]
+    var fields = [
+      "order={name} color={colors[color]} count={count} due={due} state={@state(id)}",
+      "waiting={@waiting_for(id)} hanging={@hanging_for(id)}",
+      "good={good_times.size} spoiled={spoiled} gap_hooks={gap_hooks}",
+    ].join(" ")
+    if @state(id) == "done" {
+      finished = good_times[count - 1]
+      fields.add(" finished={finished} late={if finished < due { 0 } else { finished - due }}")
+    }
+
+    "{fields}\n"
+  }))
 }
 
 pub fn Model.status(self) -> Text {
@@ -111,7 +226,7 @@ pub fn Model.status(self) -> Text {
     "OK line={if @is_trial { "trial" } else { "live" }}",
     "time={@time} chain={if @is_stopped { "stopped" } else { "running" }}",
     "speed={@speed} heat={@target} temperature={@temperature} booth={@last_sprayed}",
-    "waiting={@queue.size} hanging={@hooks.count(hook => hook is not none)}",
+    "waiting={@waiting()} hanging={@hooks.count(hook => hook is not none)}",
     "gap_hooks={@gap_hooks} {totals(@reports)}\n",
   ].join(" ")
 }
@@ -120,7 +235,9 @@ pub fn Model.panel(self, number: Int) -> Text {
   if number <= @forgotten { return "ERR forgotten oldest={@forgotten + 1}\n" }
   if number <= @reports.size { return "OK {@reports[number - 1]}" }
   for position, hook in @hooks {
-    if hook is some(panel) and panel.number == number { return "OK {hanging(panel, position)}" }
+    if hook is some(panel) and panel.number == number {
+      return "OK {@with_order(panel, hanging(panel, position))}"
+    }
   }
 
   ahead = @queue.find_where(panel => panel.number == number) else return "ERR no_such_panel\n"
@@ -130,7 +247,7 @@ pub fn Model.panel(self, number: Int) -> Text {
 pub fn Model.chain(self) -> Text {
   var rows = List<Text>()
   for position, hook in reverse @hooks {
-    if hook is some(panel) { rows.push(hanging(panel, position)) }
+    if hook is some(panel) { rows.push(@with_order(panel, hanging(panel, position))) }
   }
 
   listing(rows)

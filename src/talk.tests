@@ -21,6 +21,13 @@ type Step =
 // Time passes after every step, so that most steps find panels on the chain.
 type Steps = List<(CallerIndex, Step, Seconds)> where it.size <= 12
 
+// With so few names, requests often name the same order, or one that has been purged.
+type Name = a | b | c | d
+type Place = Int where 1 <= it <= 5
+type Due = Int where 0 <= it <= 5000
+type BookStep = order(Name, Batch, ColorIndex, Due) | move(Name, Place) | cancel(Name) | purge
+type OrderSteps = List<(CallerIndex, BookStep, Step, Seconds)> where it.size <= 12
+
 // A connection's trial, if it has one, and the model of that trial.
 type Caller { trial: Plant? = none, model: Model? = none }
 
@@ -38,6 +45,33 @@ fn Caller.take_step(edit self, edit live: Model, step: Step, seconds: Int) {
   } else {
     compare_step(edit @trial, edit live, step, seconds)
   }
+}
+
+fn Caller.take_book_step(edit self, edit live: Model, step: BookStep) {
+  if edit @model is some(own) {
+    compare_book_step(edit @trial, edit own, step)
+  } else {
+    compare_book_step(edit @trial, edit live, step)
+  }
+}
+
+fn compare_book_step(edit trial: Plant?, edit model: Model, step: BookStep) {
+  match step {
+    :order(name, count, color, due) => expect ask(
+      edit trial,
+      "ORDER {name.name} {count} {color_name(color)} {due}",
+    ) == model.order(name.name, count, color, due)
+    :move(name, place) =>
+      expect ask(edit trial, "MOVE {name.name} {place}") == model.move(name.name, place)
+    :cancel(name) => expect ask(edit trial, "CANCEL {name.name}") == model.cancel(name.name)
+    :purge => expect ask(edit trial, "PURGE") == model.purge()
+  }
+}
+
+// At settings that spoil every panel, FINISH would remake them for a whole day, which is too slow
+// here. So this goes back to good ones first. main.tests has the remakes without end.
+fn Caller.finish_orders(edit self, edit live: Model) {
+  for step in [Step.speed(4), :heat(180), :finish] { @take_step(edit live, step, 1) }
 }
 
 fn compare_step(edit trial: Plant?, edit model: Model, step: Step, seconds: Int) {
@@ -71,6 +105,7 @@ fn compare_step(edit trial: Plant?, edit model: Model, step: Step, seconds: Int)
 fn compare_views(edit trial: Plant?, model: Model) {
   expect ask(edit trial, "STATUS") == model.status()
   expect ask(edit trial, "CHAIN") == model.chain()
+  expect ask(edit trial, "ORDERS") == model.list_orders()
   for number in 1..=model.loaded + 1 {
     expect ask(edit trial, "PANEL {number}") == model.panel(number)
   }
@@ -94,4 +129,35 @@ test "every reply agrees with a plain model" (first: ColorIndex, steps: Steps)
 
   for step in [Step.start, :finish] { callers[0].take_step(edit live, step, 1) }
   expect live.status().contains("waiting=0 hanging=0")
+}
+
+test "every reply agrees with the model when there are orders too" (
+  colors: [ColorIndex; 3],
+  steps: OrderSteps,
+) with Shared = plant.new() {
+  set_time_limit(120s)
+  var live = Model.new(), callers = [Caller {}, Caller {}]
+  for i, name in [Name.a, :b, :c] {
+    callers[0].take_book_step(edit live, :order(name, 2 + 5 * i, colors[i], 1500))
+  }
+
+  for (who, book_step, step, seconds) in steps {
+    edit caller = callers[who]
+    caller.take_book_step(edit live, book_step)
+    if step is :finish {
+      caller.finish_orders(edit live)
+    } else {
+      caller.take_step(edit live, step, seconds)
+    }
+  }
+
+  // Each caller runs out its trial, if it has one, and then the shared line.
+  for edit caller in callers {
+    for step in [Step.start, :live, :start] {
+      caller.take_step(edit live, step, 1)
+      if step is :start { caller.finish_orders(edit live) }
+    }
+  }
+
+  expect not live.list_orders().contains("state=open")
 }
