@@ -11,17 +11,21 @@ pub type Book { pub readonly orders: List<Order> = [] }
 
 pub fn Book.new() -> Book { Book {} }
 
-pub spec fn Book.has(self, name: Str) -> Bool { @orders.any(order => order.terms.name == name) }
-
-pub spec fn Book.has_open(self, name: Str) -> Bool {
-  @orders.any(order => order.terms.name == name and order.state is :open)
+pub spec fn Book.has(self, name: Str) -> Bool {
+  @orders.any(order => order.terms.name.value == name)
 }
 
-fn Book.index_of(self, name: Str) -> Size? { @orders.find_where(order => order.terms.name == name) }
+pub spec fn Book.has_open(self, name: Str) -> Bool {
+  @orders.any(order => order.terms.name.value == name and order.state is :open)
+}
+
+fn Book.index_of(self, name: Str) -> Size? {
+  @orders.find_where(order => order.terms.name.value == name)
+}
 
 // Puts an order at the end, and returns its place.
 pub fn Book.add(edit self, terms: Terms) -> Int fails Refusal {
-  if @index_of(terms.name) is not none { fail Refusal.name_taken }
+  if @index_of(terms.name.value) is not none { fail Refusal.name_taken }
   if @orders.size == max_orders { fail Refusal.book_full }
   @orders.push(Order { terms })
   @orders.size
@@ -65,6 +69,7 @@ pub fn Book.count_gap(edit self, index: Size) { @orders[index].gap_hooks += 1 }
 // Counts a panel that came off at `time` for its order, if it has one.
 pub fn Book.count_finished(edit self, panel: Panel, time: Size) {
   name = panel.order else return
-  index = @index_of(name) else panic("an order stays in the book while it has a panel hanging")
+  index =
+    @index_of(name.value) else panic("an order stays in the book while it has a panel hanging")
   @orders[index].count_finished(panel.defects().is_empty(), time)
 }

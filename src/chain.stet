@@ -84,7 +84,7 @@ pub fn Chain.can_hang(self, color: Color) -> Bool {
 }
 
 // Hangs a panel at the loading station, unless that hook has to stay as it is.
-pub fn Chain.try_hang(edit self, color: Color, order: OrderName? = none) -> Bool {
+pub fn Chain.try_hang(edit self, color: Color, order: Frozen<OrderName>? = none) -> Bool {
   claim result == (old self).can_hang(color)
 
   if not @can_hang(color) { return false }

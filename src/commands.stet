@@ -11,7 +11,7 @@ pub fn carry_out(edit plant: Plant, command: Command) -> Text fails Refusal {
   claim match command {
     :load(count, _) if was.waiting.size + count > 20_000 => fails Refusal.queue_full
     :finish if was.is_stopped => fails Refusal.chain_stopped
-    :order(terms) if was.book.has(terms.name) => fails Refusal.name_taken
+    :order(terms) if was.book.has(terms.name.value) => fails Refusal.name_taken
     :order(_) if was.book.orders.size == 250 => fails Refusal.book_full
     :move(name, _) | :cancel(name) if not was.book.has(name) => fails Refusal.no_such_order
     :cancel(name) if not was.book.has_open(name) => fails Refusal.order_closed

@@ -7,8 +7,9 @@ pub type OrderName = Text where 1 <= it.size <= 20 and it.bytes.all(byte => name
 pub type OrderCount = Int where 1 <= it <= 20_000
 pub type DueTime = Int where 0 <= it <= 1_000_000_000  // on the line's clock
 
-// What a caller asks for. The count is of good panels.
-pub data Terms { name: OrderName, count: OrderCount, color: Color, due: DueTime }
+// What a caller asks for. The count is of good panels. The name is shared with the order's panels,
+// since a copy in each of 20,000 reports would take more memory than a caller is given.
+pub data Terms { name: Frozen<OrderName>, count: OrderCount, color: Color, due: DueTime }
 
 // A done order has the time when its last good panel came off.
 pub type OrderState = open | done(finished: Size) | canceled

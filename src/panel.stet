@@ -7,8 +7,8 @@ import ./oven { Temperature, full_bake, heat_per_second }
 pub data Panel {
   number: Int,  // Panels count from 1, in the order they were hung.
   color: Color,
-  hook: Int,                 // How many moves the chain had made when this panel was hung.
-  order: OrderName? = none,  // the order that it was hung for, unless it came from LOAD
+  hook: Int,                         // How many moves the chain had made when this panel was hung.
+  order: Frozen<OrderName>? = none,  // the order that it was hung for, unless it came from LOAD
   exposure: Exposure = Exposure {},
 }
 

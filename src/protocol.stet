@@ -65,7 +65,7 @@ fn parse_arguments(verb: Verb, arguments: [Str]) -> Request? {
     (:run, [seconds]) => :change(:run(try RunSeconds.of(try number(seconds))))
     (:finish, []) => :change(:finish)
     (:order, [name, count, color, due]) => :change(:order(Terms {
-      name: try OrderName.of(name),
+      name: Frozen.of(try OrderName.of(name)),
       count: try OrderCount.of(try number(count)),
       color: try Color.from_name(color),
       due: try DueTime.of(try number(due)),

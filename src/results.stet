@@ -10,19 +10,17 @@ pub type Results {
   pub readonly count: Size = 0,
   pub readonly spoiled: Size = 0,
   pub readonly forgotten: Size = 0,    // how many of the earliest reports are no longer kept
-  kept: Table<Int, Report> = Table(),  // by panel number
+  kept: Table<Int, Report> = Table(),  // by `slot`
   // Every report that was ever recorded, in order.
   pub readonly all: ProofOnly<List<Report>> = proof_only([]),
 }
   claim @forgotten <= @count and @count == @all.size and @count - @forgotten <= max_reports
   claim @spoiled == count_spoiled(@all)
-  claim every number: Int {
-    if @forgotten < number <= @count {
-      @kept.get(number) == @all[number - 1]
-    } else {
-      @kept.get(number) is none
-    }
-  }
+  claim every number in @forgotten + 1..=@count { @kept.get(slot(number)) == @all[number - 1] }
+
+// A report takes the place of the one that it pushes out. A change holds each row that it touches
+// in memory, so this needs half as much as adding one row and removing another.
+fn slot(number: Int) -> Int { number % max_reports }
 
 pub spec fn count_spoiled(reports: [Report]) -> Int {
   reports.count(report => not report.panel.is_good())
@@ -55,13 +53,9 @@ pub fn Results.record(edit self, reports: [Report]) -> Tally {
 }
 
 fn Results.add(edit self, report: Report) {
-  if @count - @forgotten == max_reports {
-    @forgotten += 1
-    @kept.remove(@forgotten)
-  }
-
+  if @count - @forgotten == max_reports { @forgotten += 1 }
   @count += 1
-  @kept.put(@count, report)
+  @kept.put(slot(@count), report)
   if not report.panel.defects().is_empty() { @spoiled += 1 }
   @all = proof_only(@all + [report])
 }
@@ -77,6 +71,9 @@ pub fn Results.reports_from(self, first: Int, limit: Size) -> List<Report> fails
   if first <= @forgotten { fail Refusal.forgotten(@forgotten + 1) }
 
   var page = List<Report>()
-  while page.size < limit and @kept.get(first + page.size) is some(report) { page.push(report) }
+  while page.size < limit and first + page.size <= @count {
+    page.push(@kept.at(slot(first + page.size)))
+  }
+
   page
 }

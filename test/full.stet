@@ -38,6 +38,19 @@ fn fill(port: net.Port, free_places: Int) {
 
   // Turning a caller away didn't cost this one its trial.
   check(edit caller, "LOAD 1 red", "OK first=20001 last=20001")
+
+  if free_places == 1 { remake_for_days(edit caller) }
+}
+
+// Beside the other callers' trials, there's room for the shared line to keep an order's reports.
+fn remake_for_days(edit caller: listener.Connection) {
+  check(edit caller, "LIVE", "OK")
+  check(edit caller, "SPEED 10", "OK")
+  check(edit caller, "ORDER twenty-letters-in-it 20000 red 0", "OK place=1")
+  check(edit caller, "FINISH", "OK time=86400 good=0 spoiled=14320 left=20000")
+  for day in 2..=4 {
+    check(edit caller, "FINISH", "OK time={day * 86_400} good=0 spoiled=14400 left=20000")
+  }
 }
 
 fn check(edit caller: listener.Connection, request: Str, expected: Str) {
