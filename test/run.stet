@@ -17,6 +17,8 @@ fn main() {
   _ = tasks.map_index(8, _ => run_largest_schedule(port, "TRIAL"))
   run_largest_schedule(port, "LIVE")
   load_from_many_callers(port)
+  _ = tasks.map_index(4, _ => run_largest_book(port, "TRIAL"))
+  run_largest_book(port, "LIVE")
 
   if exec.stop(server, :term, 10s) is not :exited(0) { panic("the server didn't stop cleanly") }
 }
@@ -56,6 +58,34 @@ fn load_from_many_callers(port: net.Port) {
   })
 
   for i, reply in replies.sorted() { check(reply, "OK first={34_401 + i} last={34_401 + i}") }
+}
+
+// Fills the book, and remakes its last order for two days, so that every search goes to the end.
+// The line is still at top speed, and has the 100 panels that many callers loaded.
+fn run_largest_book(port: net.Port, which_line: Str) {
+  socket = net.connect("127.0.0.1", port)
+  var caller = listener.wrap_outgoing(socket.id(), 60s)
+  check(ask(edit caller, which_line), "OK")
+  names = List.filled_by(250, i => i.zero_pad(20))
+  for i, name in names {
+    check(ask(edit caller, "ORDER {name} 20000 red 1000000000"), "OK place={i + 1}")
+  }
+
+  for name in names[1..] { check(ask(edit caller, "CANCEL {name}"), "OK dropped=20000") }
+  check(ask(edit caller, "MOVE {names[0]} 250"), "OK place=250")
+  check(ask(edit caller, "RUN 86400"), "OK time=293280 good=0 spoiled=14320 left=20000")
+  check(ask(edit caller, "FINISH"), "OK time=379680 good=0 spoiled=14400 left=20000")
+
+  terms = "color=red count=20000 due=1000000000"
+  canceled = "state=canceled waiting=0 hanging=0 good=0 spoiled=0 gap_hooks=0"
+  open = "state=open waiting=19920 hanging=80 good=0 spoiled=28620 gap_hooks=0"
+  check(ask(edit caller, "ORDERS"), "OK lines=250")
+  for name in names[1..] {
+    check(caller.read_line(256).utf8_lossy(), "order={name} {terms} {canceled}")
+  }
+
+  check(caller.read_line(256).utf8_lossy(), "order={names[0]} {terms} {open}")
+  check(ask(edit caller, "PURGE"), "OK purged=249")
 }
 
 fn ask(edit caller: listener.Connection, request: Str) -> Text {
