@@ -8,6 +8,15 @@ const max_orders = 250
 pub type Place = Int where 1 <= it <= max_orders
 
 pub type Book { pub readonly orders: List<Order> = [] }
+  claim @orders.size <= 250
+  claim every j, later in @orders {
+    every i in 0..j { @orders[i].terms.name != later.terms.name }
+  }
+  // **Counts.** An order never gets more good panels than its count, or has more on their way.
+  claim every order in @orders { order.good + order.hanging <= order.terms.count }
+  claim every order in @orders {
+    order.state is :canceled or (order.state is :done(_)) == (order.good == order.terms.count)
+  }
 
 pub fn Book.new() -> Book { Book {} }
 
@@ -56,13 +65,20 @@ pub fn Book.purge(edit self) -> Int {
   before - @orders.size
 }
 
+// How many hooks have been left empty for the orders that are in the book.
+pub spec fn Book.gap_hooks(self) -> Int { @orders.sum(order => order.gap_hooks) }
+
 // How many panels the orders want hung.
 pub fn Book.waiting(self) -> Int { @orders.sum(order => order.waiting()) }
 
 // The index of the first order that has a panel waiting.
 pub fn Book.next(self) -> Size? { @orders.find_where(order => order.waiting() > 0) }
 
-pub fn Book.count_hung(edit self, index: Size) { @orders[index].hanging += 1 }
+pub fn Book.count_hung(edit self, index: Size) {
+  proved require index < @orders.size and @orders[index].waiting() > 0
+
+  @orders[index].hanging += 1
+}
 
 pub fn Book.count_gap(edit self, index: Size) { @orders[index].gap_hooks += 1 }
 

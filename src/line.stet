@@ -154,34 +154,48 @@ spec fn Line.first_usable_hook(self, start: Line, index: Int) -> Int {
   max(next, @hooks[index - 1] + cleaning_hooks(@loaded[index - 1], @loaded[index]) + 1)
 }
 
-// **Gaps.** Since `start`, each panel has taken the first hook that it could, and none is still
-// waiting after its hook has come.
+// **Gaps.** Since `start`, each panel from LOAD has taken the first hook that it could, and none is
+// still waiting after its hook has come.
 spec fn Line.has_wasted_no_hook_since(self, start: Line) -> Bool {
   start.hooks.is_prefix_of(@hooks)
     and (@waiting.is_empty() or @chain.moves < @first_usable_hook(start, @hooks.size))
-    and every i in start.hooks.size..@hooks.size { @hooks[i] == @first_usable_hook(start, i) }
+    and every i in start.hooks.size..min(@hooks.size, start.loaded.size) {
+      @hooks[i] == @first_usable_hook(start, i)
+    }
 }
 
-// How many hooks have arrived since `start` while a panel was waiting, and weren't given one.
+// How many hooks have arrived since `start` while a panel from LOAD was waiting, and weren't given
+// one.
 spec fn Line.gaps_since(self, start: Line) -> Int {
   if start.waiting.is_empty() { return 0 }
-  last_wanted = if @waiting.is_empty() { @hooks.last() else 0 } else { @chain.moves }
-  last_wanted - start.chain.moves - (@hooks.size - start.hooks.size)
+  last_wanted = if @waiting.is_empty() {
+    @hooks.get(start.loaded.size - 1) else 0
+  } else {
+    @chain.moves
+  }
+
+  last_wanted - start.chain.moves - (start.waiting.size - @waiting.size)
 }
 
-// **Time.** Nothing has happened since `start` but time passing. The controls are as they were, and
-// the oven and the chain have obeyed them, in every second that the panels were exposed to. The
-// queue has been hung as fast as cleaning allows.
-pub spec fn Line.has_only_run_since(self, start: Line) -> Bool {
+// Since `start`, LOAD's panels have been hung as fast as cleaning allows. Any other panel that has
+// been given a number was hung after them, and any other gap has counted for an order.
+spec fn Line.has_hung_in_turn_since(self, start: Line) -> Bool {
+  start.loaded.is_prefix_of(@loaded)
+    and @loaded.size == max(start.loaded.size, @hooks.size)
+    and @has_wasted_no_hook_since(start)
+    and @gap_hooks - start.gap_hooks
+      == @gaps_since(start) + @book.gap_hooks() - start.book.gap_hooks()
+}
+
+// The controls are as they were at `start`, and the oven and the chain have obeyed them, in every
+// second that the panels were exposed to.
+spec fn Line.has_obeyed_controls_since(self, start: Line) -> Bool {
   @is_stopped == start.is_stopped
     and @speed == start.speed
     and @oven.target == start.oven.target
-    and @loaded == start.loaded
     and @clock >= start.clock
     and @oven.temperature == start.temperature_at(@clock)
     and 60 * @chain.moves + @travel == start.distance_at(@clock)
-    and @has_wasted_no_hook_since(start)
-    and @gap_hooks == start.gap_hooks + @gaps_since(start)
     and start.chain.history.is_prefix_of(@chain.history)
     and every time in start.clock..@chain.history.size {
       @chain.history[time].temperature == start.temperature_at(time)
@@ -189,15 +203,28 @@ pub spec fn Line.has_only_run_since(self, start: Line) -> Bool {
     }
 }
 
+// **Time.** Nothing has happened since `start` but time passing.
+pub spec fn Line.has_only_run_since(self, start: Line) -> Bool {
+  @has_obeyed_controls_since(start) and @has_hung_in_turn_since(start)
+}
+
+// Two runs, one after the other, are a run.
+proof fn runs_join(start: Line, middle: Line, end: Line) {
+  require middle.has_only_run_since(start), end.has_only_run_since(middle)
+  claim end.has_only_run_since(start)
+}
+
 // Lets time pass, and returns the panels that came off.
 pub fn Line.run(edit self, seconds: RunSeconds) -> List<Report> {
   claim @clock == old @clock + seconds
   claim @has_only_run_since(old self)
   claim @reports_in_order(result, old @chain.finished)
-  claim @loaded == old @loaded
   claim @reported == old @reported + result
   claim result.size <= @chain.moves - old @chain.moves <= max_run_moves
   claim every report in result { is_true_report(@chain, report) }
+
+  // Only a panel that comes off can leave fewer to do.
+  claim if result.is_empty() { @panels_left() == old @panels_left() }
 
   // **Stops.** A stopped chain moves nothing, and a running one keeps exactly to its speed.
   claim if old @is_stopped { result.is_empty() and @waiting == old @waiting }
@@ -205,8 +232,16 @@ pub fn Line.run(edit self, seconds: RunSeconds) -> List<Report> {
     == old (60 * @chain.moves + @travel) + if old @is_stopped { 0 } else { seconds * old @speed }
 
   var finished = List<Report>()
-  for _ in 0..seconds {
+  for second in 0..seconds {
+    invariant @clock == old @clock + second
+    invariant @has_only_run_since(old self)
+    invariant @reported == old @reported + finished
+    invariant finished.size <= @chain.moves - old @chain.moves
+    invariant if old @is_stopped { @waiting == old @waiting }
+
+    spec before = self
     if @tick() is some(report) { finished.push(report) }
+    proof runs_join(old self, before, self)
   }
 
   finished
@@ -243,10 +278,18 @@ pub fn Line.finish(edit self) -> List<Report> fails Refusal {
 
   if @is_stopped { fail Refusal.chain_stopped }
   var finished = List<Report>()
-  for _ in 0..max_run_seconds {
+  for second in 0..max_run_seconds {
+    invariant @clock == old @clock + second
+    invariant @has_only_run_since(old self)
+    invariant @reported == old @reported + finished
+    invariant finished.size <= @chain.moves - old @chain.moves
+    invariant if @panels_left() == 0 { @clock == (finished.last()?.time else old @clock) }
+
     // The chain is looked at first, to save adding up the book every second.
     if @chain.panels.is_empty() and @panels_waiting() == 0 { break }
+    spec before = self
     finished.append(@run(1))
+    proof runs_join(old self, before, self)
   }
 
   finished
@@ -254,6 +297,18 @@ pub fn Line.finish(edit self) -> List<Report> fails Refusal {
 
 // Lets one second pass, and reports on the panel that came off, if there is one.
 fn Line.tick(edit self) -> Report? {
+  claim @clock == old @clock + 1
+  claim @has_obeyed_controls_since(old self)
+  claim @has_hung_in_turn_since(old self)
+  claim if old @is_stopped { @waiting == old @waiting }
+  claim if result is some(report) {
+    @reported == old @reported + [report]
+      and report.time == @clock
+      and @chain.moves > old @chain.moves
+  } else {
+    @reported == old @reported and @panels_left() == old @panels_left()
+  }
+
   // The panels get the heat that the oven really has, and one that comes off carries all of it.
   claim @chain.history
     == old @chain.history + [Second { moves: old @chain.moves, temperature: old @oven.temperature }]
@@ -267,7 +322,7 @@ fn Line.tick(edit self) -> Report? {
   // A hook counts as a gap exactly when it arrives, a panel waits, and none is hung.
   claim @gap_hooks
     == old @gap_hooks
-      + Int(@chain.moves > old @chain.moves and 0 < @waiting.size == old @waiting.size)
+      + Int(@chain.moves > old @chain.moves and @panels_waiting() > 0 and @hooks == old @hooks)
 
   @chain.expose(@oven.temperature)
   @clock += 1
@@ -279,8 +334,43 @@ fn Line.tick(edit self) -> Report? {
   if travel < 60 { return none }
 
   // A spoiled panel is counted first, so that its remake can take the hook that has just arrived.
-  finished = @chain.advance()
-  if finished is some(panel) { @book.count_finished(panel, @clock) }
+  report = @move_chain()
+  @fill_hook()
+  report
+}
+
+// Moves the chain on by a hook, and accounts for the panel that comes off, if there is one.
+fn Line.move_chain(edit self) -> Report? {
+  claim identical(self, Line { ..old self, chain: @chain, book: @book, reported: @reported })
+  claim @chain.moves == old @chain.moves + 1 and @chain.history == old @chain.history
+  claim @book.gap_hooks() == old @book.gap_hooks()
+  claim if result is some(report) {
+    @reported == old @reported + [report] and report.time == @clock
+  } else {
+    @reported == old @reported and @panels_left() == old @panels_left()
+  }
+
+  panel = try @chain.advance()
+  @book.count_finished(panel, @clock)
+  report = Report { panel, time: @clock }
+  @reported = proof_only(@reported + [report])
+  report
+}
+
+// Gives the hook that has just arrived to the next panel, unless it has to stay empty for that one.
+fn Line.fill_hook(edit self) {
+  claim @gap_hooks == old @gap_hooks + Int(@panels_waiting() > 0 and @hooks == old @hooks)
+  claim @panels_left() == old @panels_left()
+  claim @hooks == old @hooks or @hooks == old @hooks + [@chain.moves]
+  claim if old @waiting.first() is some(color) {
+    @loaded == old @loaded
+      and identical(@book, old @book)
+      and (@hooks.size > old @hooks.size) == (old @chain).can_hang(color)
+  } else {
+    @waiting.is_empty()
+      and (old @loaded).is_prefix_of(@loaded)
+      and @gap_hooks - old @gap_hooks == @book.gap_hooks() - old @book.gap_hooks()
+  }
 
   if @waiting.first() is some(color) {
     if @chain.try_hang(color) {
@@ -300,8 +390,4 @@ fn Line.tick(edit self) -> Report? {
       @gap_hooks += 1
     }
   }
-
-  report = Report { panel: try finished, time: @clock }
-  @reported = proof_only(@reported + [report])
-  report
 }
