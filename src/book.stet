@@ -20,6 +20,44 @@ pub type Book { pub readonly orders: List<Order> = [] }
 
 pub fn Book.new() -> Book { Book {} }
 
+// The next four say all that each request does to the book.
+pub spec fn Book.has_only_added_since(self, start: Book, terms: Terms) -> Bool {
+  @orders
+    == start.orders + [Order { terms, state: :open, hanging: 0, good: 0, spoiled: 0, gap_hooks: 0 }]
+}
+
+pub spec fn Book.has_only_moved_since(self, start: Book, name: Str, place: Place) -> Bool {
+  from = start.orders.find_where(order => order.terms.name.value == name) else return false
+  to = min(place, start.orders.size) - 1
+  @orders.get(to) == start.orders[from] and @orders.without(to) == start.orders.without(from)
+}
+
+pub spec fn Book.has_only_canceled_since(self, start: Book, name: Str) -> Bool {
+  @orders.size == start.orders.size and every i, order in start.orders {
+    @orders[i]
+      == if order.terms.name.value == name { Order { ..order, state: :canceled } } else { order }
+  }
+}
+
+pub spec fn Book.has_only_purged_since(self, start: Book) -> Bool {
+  @orders == start.orders.filter(
+    order => not (order.state is :done(_) | :canceled and order.hanging == 0)
+  )
+}
+
+// The book has the same orders as at `start`, in the same sequence. None has been canceled, and one
+// that was closed still is.
+pub spec fn Book.has_only_counted_since(self, start: Book) -> Bool {
+  @orders.size == start.orders.size and every i, order in start.orders {
+    @orders[i].terms == order.terms
+      and if order.state is :open {
+        @orders[i].state is not :canceled
+      } else {
+        @orders[i].state == order.state
+      }
+  }
+}
+
 pub spec fn Book.has(self, name: Str) -> Bool {
   @orders.any(order => order.terms.name.value == name)
 }
@@ -34,6 +72,8 @@ fn Book.index_of(self, name: Str) -> Size? {
 
 // Puts an order at the end, and returns its place.
 pub fn Book.add(edit self, terms: Terms) -> Int fails Refusal {
+  claim if succeeds { @has_only_added_since(old self, terms) }
+
   if @index_of(terms.name.value) is not none { fail Refusal.name_taken }
   if @orders.size == max_orders { fail Refusal.book_full }
   @orders.push(Order { terms })
@@ -42,6 +82,8 @@ pub fn Book.add(edit self, terms: Terms) -> Int fails Refusal {
 
 // Puts an order at a place, or last if the book is shorter, and returns the place that it got.
 pub fn Book.move(edit self, name: Str, place: Place) -> Int fails Refusal {
+  claim if succeeds { @has_only_moved_since(old self, name, place) }
+
   from = @index_of(name) else fail Refusal.no_such_order
   to = min(place, @orders.size) - 1
   order = @orders.remove(from)
@@ -51,6 +93,8 @@ pub fn Book.move(edit self, name: Str, place: Place) -> Int fails Refusal {
 
 // Hangs nothing more for an open order, and returns how many of its panels were waiting.
 pub fn Book.cancel(edit self, name: Str) -> Int fails Refusal {
+  claim if succeeds { @has_only_canceled_since(old self, name) }
+
   index = @index_of(name) else fail Refusal.no_such_order
   if @orders[index].state is not :open { fail Refusal.order_closed }
   dropped = @orders[index].waiting()
@@ -60,6 +104,8 @@ pub fn Book.cancel(edit self, name: Str) -> Int fails Refusal {
 
 // Removes the orders that nothing more can happen to, and returns how many there were.
 pub fn Book.purge(edit self) -> Int {
+  claim @has_only_purged_since(old self)
+
   before = @orders.size
   @orders.retain(order => order.state is :open or order.hanging > 0)
   before - @orders.size

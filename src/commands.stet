@@ -37,6 +37,17 @@ pub fn carry_out(edit plant: Plant, command: Command) -> Text fails Refusal {
     }
   }
 
+  claim if succeeds {
+    spec book = plant.line.book
+    match command {
+      :order(terms) => book.has_only_added_since(was.book, terms)
+      :move(name, place) => book.has_only_moved_since(was.book, name, place)
+      :cancel(name) => book.has_only_canceled_since(was.book, name)
+      :purge => book.has_only_purged_since(was.book)
+      else => true  // The claim above covers the book too.
+    }
+  }
+
   // FINISH doesn't run on after the last panel.
   claim if succeeds and command is :finish and plant.line.panels_left() == 0 {
     plant.line.clock == (plant.line.reported[was.reported.size..].last()?.time else was.clock)

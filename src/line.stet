@@ -205,7 +205,9 @@ spec fn Line.has_obeyed_controls_since(self, start: Line) -> Bool {
 
 // **Time.** Nothing has happened since `start` but time passing.
 pub spec fn Line.has_only_run_since(self, start: Line) -> Bool {
-  @has_obeyed_controls_since(start) and @has_hung_in_turn_since(start)
+  @has_obeyed_controls_since(start)
+    and @has_hung_in_turn_since(start)
+    and @book.has_only_counted_since(start.book)
 }
 
 // Two runs, one after the other, are a run.
@@ -300,6 +302,7 @@ fn Line.tick(edit self) -> Report? {
   claim @clock == old @clock + 1
   claim @has_obeyed_controls_since(old self)
   claim @has_hung_in_turn_since(old self)
+  claim @book.has_only_counted_since(old @book)
   claim if old @is_stopped { @waiting == old @waiting }
   claim if result is some(report) {
     @reported == old @reported + [report]
@@ -343,7 +346,7 @@ fn Line.tick(edit self) -> Report? {
 fn Line.move_chain(edit self) -> Report? {
   claim identical(self, Line { ..old self, chain: @chain, book: @book, reported: @reported })
   claim @chain.moves == old @chain.moves + 1 and @chain.history == old @chain.history
-  claim @book.gap_hooks() == old @book.gap_hooks()
+  claim @book.has_only_counted_since(old @book) and @book.gap_hooks() == old @book.gap_hooks()
   claim if result is some(report) {
     @reported == old @reported + [report] and report.time == @clock
   } else {
@@ -361,6 +364,7 @@ fn Line.move_chain(edit self) -> Report? {
 fn Line.fill_hook(edit self) {
   claim @gap_hooks == old @gap_hooks + Int(@panels_waiting() > 0 and @hooks == old @hooks)
   claim @panels_left() == old @panels_left()
+  claim @book.has_only_counted_since(old @book)
   claim @hooks == old @hooks or @hooks == old @hooks + [@chain.moves]
   claim if old @waiting.first() is some(color) {
     @loaded == old @loaded
