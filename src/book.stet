@@ -21,9 +21,19 @@ pub type Book { pub readonly orders: List<Order> = [] }
 pub fn Book.new() -> Book { Book {} }
 
 // The next four say all that each request does to the book.
-pub spec fn Book.has_only_added_since(self, start: Book, terms: Terms) -> Bool {
+pub spec fn Book.has_only_added_since(self, start: Book, terms: Terms, moves: Size) -> Bool {
   @orders
-    == start.orders + [Order { terms, state: :open, hanging: 0, good: 0, spoiled: 0, gap_hooks: 0 }]
+    == start.orders + [
+      Order {
+        terms,
+        state: :open,
+        hanging: 0,
+        good: 0,
+        spoiled: 0,
+        gap_hooks: 0,
+        taken_at: proof_only(moves),
+      },
+    ]
 }
 
 pub spec fn Book.has_only_moved_since(self, start: Book, name: Str, place: Place) -> Bool {
@@ -50,6 +60,7 @@ pub spec fn Book.has_only_purged_since(self, start: Book) -> Bool {
 pub spec fn Book.has_only_counted_since(self, start: Book) -> Bool {
   @orders.size == start.orders.size and every i, order in start.orders {
     @orders[i].terms == order.terms
+      and @orders[i].taken_at == order.taken_at
       and if order.state is :open {
         @orders[i].state is not :canceled
       } else {
@@ -71,12 +82,12 @@ fn Book.index_of(self, name: Str) -> Size? {
 }
 
 // Puts an order at the end, and returns its place.
-pub fn Book.add(edit self, terms: Terms) -> Int fails Refusal {
-  claim if succeeds { @has_only_added_since(old self, terms) }
+pub fn Book.add(edit self, terms: Terms, taken_at: ProofOnly<Size>) -> Int fails Refusal {
+  claim if succeeds { @has_only_added_since(old self, terms, taken_at) }
 
   if @index_of(terms.name.value) is not none { fail Refusal.name_taken }
   if @orders.size == max_orders { fail Refusal.book_full }
-  @orders.push(Order { terms })
+  @orders.push(Order { terms, taken_at })
   @orders.size
 }
 

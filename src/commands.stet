@@ -40,7 +40,7 @@ pub fn carry_out(edit plant: Plant, command: Command) -> Text fails Refusal {
   claim if succeeds {
     spec book = plant.line.book
     match command {
-      :order(terms) => book.has_only_added_since(was.book, terms)
+      :order(terms) => book.has_only_added_since(was.book, terms, was.chain.moves)
       :move(name, place) => book.has_only_moved_since(was.book, name, place)
       :cancel(name) => book.has_only_canceled_since(was.book, name)
       :purge => book.has_only_purged_since(was.book)

@@ -3,7 +3,7 @@
 import ./book { Book, Place }
 import ./chain { Chain, Second, has_true_times, heat_received }
 import ./colors { Color, cleaning_hooks }
-import ./order { Terms }
+import ./order { Order, Terms }
 import ./oven { Oven, Temperature, seconds_per_degree }
 import ./panel { Panel }
 import ./refusal { Refusal }
@@ -59,6 +59,28 @@ pub type Line {
   claim @hooks.size == @chain.finished + @chain.panels.size
   claim every i, report in @reported { report.panel.hook == @hooks[i] }
   claim every i, panel in @chain.panels { panel.hook == @hooks[@chain.finished + i] }
+  // **Orders.** Each panel counts once, for the order that it was hung for. That order has the
+  // panel's color, and stays in the book while the panel hangs.
+  claim every order in @book.orders { order.taken_at <= @chain.moves }
+  claim every panel in @chain.panels {
+    panel.order is none or any order in @book.orders {
+      order.owns(panel.order, panel.hook) and order.terms.color == panel.color
+    }
+  }
+  claim every order in @book.orders {
+    order.hanging == @chain.panels.count(panel => order.owns(panel.order, panel.hook))
+  }
+  claim every order in @book.orders { has_true_totals(order, @reported) }
+
+// An order's totals are those of the reports on its panels, and it was done when the last came off.
+spec fn has_true_totals(order: Order, reported: [Report]) -> Bool {
+  own = reported.filter(report => order.owns(report.panel.order, report.panel.hook))
+  order.good == own.count(report => report.panel.is_good())
+    and order.spoiled == own.count(report => not report.panel.is_good())
+    and if order.state is :done(time) {
+      own.last() is some(last) and last.panel.is_good() and last.time == time
+    }
+}
 
 // **Heat.** The panel has gone all the way, and has all the heat that its hook received, and all
 // its time in each zone. The report's time is the second when that hook got to position 80.
@@ -117,7 +139,9 @@ pub spec fn Line.has_only_changed_book_since(self, start: Line) -> Bool {
   identical(self, Line { ..start, book: @book })
 }
 
-pub fn Line.add_order(edit self, terms: Terms) -> Int fails Refusal { @book.add(terms) }
+pub fn Line.add_order(edit self, terms: Terms) -> Int fails Refusal {
+  @book.add(terms, proof_only(@chain.moves))
+}
 
 pub fn Line.move_order(edit self, name: Str, place: Place) -> Int fails Refusal {
   @book.move(name, place)
@@ -362,6 +386,8 @@ fn Line.move_chain(edit self) -> Report? {
 
 // Gives the hook that has just arrived to the next panel, unless it has to stay empty for that one.
 fn Line.fill_hook(edit self) {
+  proved require every order in @book.orders { order.taken_at < @chain.moves }
+
   claim @gap_hooks == old @gap_hooks + Int(@panels_waiting() > 0 and @hooks == old @hooks)
   claim @panels_left() == old @panels_left()
   claim @book.has_only_counted_since(old @book)

@@ -21,6 +21,14 @@ pub data Order {
   good: Size = 0,
   spoiled: Size = 0,
   gap_hooks: Size = 0,  // how many hooks its next panel has had to let pass
+  // How many moves the chain had made when it was taken. This tells it from a purged order that had
+  // the same name.
+  taken_at: ProofOnly<Size>,
+}
+
+// Whether a hook that was meant for an order of that name was meant for this one.
+pub spec fn Order.owns(self, name: Frozen<OrderName>?, hook: Int) -> Bool {
+  name == @terms.name and hook > @taken_at
 }
 
 // How many more panels it wants hung. A spoiled panel is neither good nor hanging, so it's remade.
