@@ -1,5 +1,6 @@
 // The whole line: its clock, its controls, and the panels that wait to be hung. Nothing here reads
 // a real clock, so the same commands always give the same results.
+import ./arrival { Arrival, next_panel }
 import ./book { Book, Place }
 import ./chain { Chain, Second, has_true_times, heat_received }
 import ./colors { Color, cleaning_hooks }
@@ -39,6 +40,8 @@ pub type Line {
   pub readonly hooks: ProofOnly<List<Int>> = proof_only([]),
   // The report on every panel that has ever come off, in order.
   pub readonly reported: ProofOnly<List<Report>> = proof_only([]),
+  // What `fill_hook` did with every hook that has ever arrived, in order.
+  pub readonly arrivals: ProofOnly<List<Arrival>> = proof_only([]),
 }
   claim @waiting.size <= max_waiting
   // No second passes without acting on the panels.
@@ -71,6 +74,13 @@ pub type Line {
     order.hanging == @chain.panels.count(panel => order.owns(panel.order, panel.hook))
   }
   claim every order in @book.orders { has_true_totals(order, @reported) }
+  // Only `fill_hook` hangs a panel or counts a gap, and a gap counts for the order that was next.
+  claim every arrival in @arrivals { arrival.hook <= @chain.moves }
+  claim @hooks.size == @arrivals.count(arrival => arrival.is_taken)
+  claim @gap_hooks == @arrivals.count(arrival => arrival.is_gap())
+  claim every order in @book.orders {
+    order.gap_hooks == @arrivals.count(arrival => arrival.is_gap_for(order))
+  }
 
 // An order's totals are those of the reports on its panels, and it was done when the last came off.
 spec fn has_true_totals(order: Order, reported: [Report]) -> Bool {
@@ -211,6 +221,16 @@ spec fn Line.has_hung_in_turn_since(self, start: Line) -> Bool {
       == @gaps_since(start) + @book.gap_hooks() - start.book.gap_hooks()
 }
 
+// Every hook that has arrived since `start` has gone through `fill_hook`, once.
+spec fn Line.has_offered_every_hook_since(self, start: Line) -> Bool {
+  earlier = start.arrivals.size
+  start.arrivals.is_prefix_of(@arrivals)
+    and @arrivals.size - earlier == @chain.moves - start.chain.moves
+    and every i in earlier..@arrivals.size {
+      @arrivals[i].hook == start.chain.moves + 1 + i - earlier
+    }
+}
+
 // The controls are as they were at `start`, and the oven and the chain have obeyed them, in every
 // second that the panels were exposed to.
 spec fn Line.has_obeyed_controls_since(self, start: Line) -> Bool {
@@ -230,6 +250,7 @@ spec fn Line.has_obeyed_controls_since(self, start: Line) -> Bool {
 // **Time.** Nothing has happened since `start` but time passing.
 pub spec fn Line.has_only_run_since(self, start: Line) -> Bool {
   @has_obeyed_controls_since(start)
+    and @has_offered_every_hook_since(start)
     and @has_hung_in_turn_since(start)
     and @book.has_only_counted_since(start.book)
 }
@@ -325,6 +346,7 @@ pub fn Line.finish(edit self) -> List<Report> fails Refusal {
 fn Line.tick(edit self) -> Report? {
   claim @clock == old @clock + 1
   claim @has_obeyed_controls_since(old self)
+  claim @has_offered_every_hook_since(old self)
   claim @has_hung_in_turn_since(old self)
   claim @book.has_only_counted_since(old @book)
   claim if old @is_stopped { @waiting == old @waiting }
@@ -342,8 +364,8 @@ fn Line.tick(edit self) -> Report? {
   claim if result is some(report) { is_true_report(@chain, report) }
 
   // **Gaps.** The next panel takes the first hook that's far enough behind the one before it.
-  claim if @chain.moves > old @chain.moves and @waiting.first() is some(next) {
-    not @chain.can_hang(next)
+  claim if @chain.moves > old @chain.moves and next_panel(@waiting, @book) is some(next) {
+    not @chain.can_hang(next.color)
   }
 
   // A hook counts as a gap exactly when it arrives, a panel waits, and none is hung.
@@ -388,6 +410,28 @@ fn Line.move_chain(edit self) -> Report? {
 fn Line.fill_hook(edit self) {
   proved require every order in @book.orders { order.taken_at < @chain.moves }
 
+  spec next = next_panel(old @waiting, old @book)
+  spec is_taken = next is some(wanted) and (old @chain).can_hang(wanted.color)
+
+  // **Hanging.** The hook takes the next panel if cleaning allows, and never any other.
+  claim if is_taken and next is some(wanted) {
+    @chain.panels
+      == old @chain.panels + [
+        Panel {
+          number: old @hooks.size + 1,
+          color: wanted.color,
+          hook: @chain.moves,
+          order: wanted.order,
+        },
+      ]
+  } else {
+    @chain.panels == old @chain.panels
+  }
+
+  claim @arrivals == old @arrivals + [Arrival { hook: @chain.moves, next, is_taken }]
+
+  // The rest is what `tick` needs.
+  claim if next_panel(@waiting, @book) is some(wanted) { not @chain.can_hang(wanted.color) }
   claim @gap_hooks == old @gap_hooks + Int(@panels_waiting() > 0 and @hooks == old @hooks)
   claim @panels_left() == old @panels_left()
   claim @book.has_only_counted_since(old @book)
@@ -402,6 +446,7 @@ fn Line.fill_hook(edit self) {
       and @gap_hooks - old @gap_hooks == @book.gap_hooks() - old @book.gap_hooks()
   }
 
+  @arrivals = proof_only(@arrivals + [Arrival { hook: @chain.moves, next, is_taken }])
   if @waiting.first() is some(color) {
     if @chain.try_hang(color) {
       @waiting.pop_front()
