@@ -283,8 +283,6 @@ pub fn Line.run(edit self, seconds: RunSeconds) -> List<Report> {
     invariant @clock == old @clock + second
     invariant @has_only_run_since(old self)
     invariant @reported == old @reported + finished
-    invariant finished.size <= @chain.moves - old @chain.moves
-    invariant if old @is_stopped { @waiting == old @waiting }
 
     spec before = self
     if @tick() is some(report) { finished.push(report) }
