@@ -26,7 +26,8 @@ None.
 - A chain that's stopped or changes speed between two hooks keeps the distance that it has covered.
 - The oven's steps fall on the multiples of 6 seconds on the line's clock, whenever its target was set.
 - `bake` is rounded down to a whole percent.
-- Each request takes effect whole, and other callers wait for it. The longest run takes about 30 ms.
+- Each request takes effect whole, and other callers wait for it. The longest run takes about 30 ms, or 40 ms with a full book.
 - An empty request line is an unknown command, so it closes the connection.
 - A caller may send many requests at once, but one that sends megabytes without reading any replies is stalled, and then cut off after a minute.
 - The server takes one caller for each 8 MB of its memory limit, as far as its file descriptors allow, and tells the next `server_full`.
+- Give the server 48 MB or more. With less, a full server can run out of memory and drop a caller, if the shared line and every trial each keep 20,000 reports that all name different orders.

@@ -1,5 +1,5 @@
 # Overhead Paint Line
-A TCP server that plays a paint line, so that scheduling software can feel the cost of a color change. Every hook hangs from one chain, which carries panels through washing, spraying and baking. The server leaves gaps for cleaning the booth, follows each panel second by second, and reports it as good or spoiled, with the reasons.
+A TCP server that plays a paint line, so that scheduling software can feel the cost of a color change. Every hook hangs from one chain, which carries panels through washing, spraying and baking. The server leaves gaps for cleaning the booth, follows each panel second by second, and reports it as good or spoiled, with the reasons. It also keeps a book of orders, remakes their spoiled panels, and shows which are late.
 
     stet build
     tmp/main --listen 127.0.0.1:7070
@@ -28,29 +28,45 @@ Now fill the line, and stop it for five minutes. The panels in the oven and the 
     ask 'PANEL 65'
     # OK panel=65 color=white state=good time=2475 wash=120 dryer=450 booth=15 flash_off=180 oven=600 bake=100
 
+To see what a sequence makes late, take two orders and list the book:
+
+    ask TRIAL 'ORDER doors 10 black 4100' 'ORDER lids 10 white 4200' FINISH
+    # OK time=4365 good=20 spoiled=0 left=0
+    ask ORDERS; head -2 <&3
+    # OK lines=2
+    # order=doors color=black count=10 due=4100 state=done waiting=0 hanging=0 good=10 spoiled=0 gap_hooks=0 finished=4050 late=0
+    # order=lids color=white count=10 due=4200 state=done waiting=0 hanging=0 good=10 spoiled=0 gap_hooks=11 finished=4365 late=165
+
 ## The protocol
 A request is one line of up to 256 bytes, in either case. The reply is `OK`, with any `name=value` fields, or `ERR word`. A listing is `OK lines=N`, followed by N lines. Times are in seconds on the line's own clock, which only `RUN` and `FINISH` move.
 
 | Request | What it does |
 |-|-|
-| `LOAD count color` | Queues panels to be hung, and gives the `first` and `last` of their numbers. Up to 20,000 can wait. |
+| `LOAD count color` | Queues panels to be hung, and gives the `first` and `last` of their numbers. Up to 20,000 of these can wait. |
+| `ORDER name count color due` | Adds an order for 1 to 20,000 good panels at the end of the book, and gives its `place`. A name is 1 to 20 ASCII letters, digits or hyphens, and is shown in lower case. `due` is a time from 0 to 1,000,000,000, and only affects `late`. The book holds 250 orders. |
+| `MOVE name place` | Puts any order at that place, from 1 to 250, or last if the book is shorter. Gives the `place` that it got. |
+| `CANCEL name` | Hangs nothing more for an open order, and gives how many waiting panels were `dropped`. Its hanging panels go on and are counted, but it stays canceled. |
+| `PURGE` | Removes every done or canceled order that has nothing hanging, and gives how many were `purged`. |
+| `ORDERS` | Lists the book in sequence. An order's `state` is `open`, `done` or `canceled`. A done one also has `finished`, when its last good panel came off, and `late`, the seconds from `due` to then, or 0. |
 | `SPEED n` | Sets the chain to 1 to 10 hooks a minute. It starts at 4. |
 | `HEAT degrees` | Sets the oven's target to 20 to 220 °C. It starts at 180, already hot. |
 | `STOP`, `START` | Stops and starts the chain. The washer, the booth and the oven stay on. |
 | `RUN seconds` | Lets up to 86,400 seconds pass. Gives the `time`, how many panels came off `good` and `spoiled`, and how many are `left`. |
-| `FINISH` | The same, until no panel is left or 86,400 seconds have passed. |
+| `FINISH` | The same, until no panel is left, remakes included, or 86,400 seconds have passed. |
 | `STATUS` | Gives the settings, the oven's real `temperature`, the last color in the `booth`, and the totals. `gap_hooks` counts the hooks that were left empty for cleaning while a panel was waiting. |
 | `PANEL number` | Describes a panel, whose `state` is `waiting`, `hanging`, `good` or `spoiled`. |
 | `CHAIN` | Lists the hanging panels, starting with the next to come off. |
 | `RESULTS number` | Lists up to 250 finished panels, starting with that one. The latest 20,000 are kept. |
 | `COLORS` | Lists the colors, with their baking limits and cleaning gaps. |
-| `TRIAL` | Gives this connection a fresh, private copy of the shared line, without its past results. Its later requests go to the copy. |
+| `TRIAL` | Gives this connection a fresh, private copy of the shared line and its book, without its past results. Its later requests go to the copy. |
 | `LIVE` | Drops the copy, and goes back to the shared line. Closing the connection drops it too. |
 
-A refused request changes nothing. The errors are `usage …`, `queue_full`, `chain_stopped` (for `FINISH`), `no_such_panel` and `forgotten oldest=N`. The server also closes the connection after `unknown_command`, `line_too_long` or `server_full`, and after ten minutes of silence.
+`STATUS`'s `waiting` and a run's `left` include the orders' waiting panels. `PANEL`, `CHAIN` and `RESULTS` end the line for an order's panel with `order=name`, even after a purge.
+
+A refused request changes nothing. The errors are `usage …`, `queue_full`, `chain_stopped` (for `FINISH`), `name_taken`, `book_full`, `no_such_order`, `order_closed` (for `CANCEL`), `no_such_panel` and `forgotten oldest=N`. The server also closes the connection after `unknown_command`, `line_too_long` or `server_full`, and after ten minutes of silence.
 
 ## The line
-Whenever the chain moves on by a hook, the next panel in the queue is hung at position 0, unless that hook has to stay empty. So a new panel always waits for the next move, even if the hook that's there now is empty. It comes off when it reaches position 80.
+Whenever the chain moves on by a hook, the next panel is hung at position 0, unless that hook has to stay empty. So a new panel always waits for the next move, even if the hook that's there now is empty. It comes off when it reaches position 80.
 
 | Positions | Zone | At speed 4 | The panel is spoiled as |
 |-|-|-|-|
@@ -61,6 +77,8 @@ Whenever the chain moves on by a hook, the next panel in the queue is hung at po
 | 20–31 | `flash_off`, where the paint dries | 180 s | `blistered` under 120 s, `dusty` over 900 s |
 | 32–71 | `oven` | 600 s | `underbaked` under 90%, `overbaked` from its color's limit up |
 | 72–79 | `cooling` | 120 s | |
+
+**Orders.** Panels from `LOAD` go first, belong to no order and aren't remade. When none waits, the next panel is from the first order in the book that has one waiting, and it gets its number as it's hung. This is chosen afresh for each hook. If that color needs the hook left empty, no other panel takes it, and it counts in that order's `gap_hooks` as well as the total. An open order's waiting panels are its count, less its good and hanging ones. So a spoiled panel is wanted again as it comes off, in time for the hook that arrives on that move, and remakes have no limit.
 
 **Baking.** Ten minutes at 180 °C is a `bake` of 100%. Paint bakes at ¼ of that rate at 140 °C, ½ at 160, twice at 200 and four times at 220, and not at all at 120 or less. Between those points, the rate follows a straight line. The oven moves 1 °C toward its target every 6 seconds, so turning it down can save panels in a stop, but not at once.
 
@@ -75,22 +93,28 @@ Whenever the chain moves on by a hook, the next panel in the queue is hung at po
 | black | 11 | 9 | 7 | 5 | 0 | 200% |
 
 ## What's proved
-These hold for the shared line and for every trial, whatever callers load and set.
+These hold for the shared line and for every trial, whatever callers load, order and set.
 
 **The line**
 - A panel never enters the booth until the empty hooks for its change of color have passed, and that's always at least three. A stop doesn't clean the booth.
-- Each panel takes the first hook that arrives after it was loaded and is far enough behind the panel before it. `gap_hooks` counts exactly the hooks that panels had to let pass.
+- Each hook takes the next panel, chosen as above, if it's far enough behind the panel before, and otherwise stays empty. So a panel from `LOAD` takes the first such hook that arrives after it was loaded. `gap_hooks` counts exactly the hooks that panels had to let pass.
 - A stopped chain moves nothing, and a running one keeps exactly to its speed. The oven moves a degree toward its target every 6 seconds, and in no other way.
 - A panel's heat is the sum over every second that it has hung in the oven, moving or stopped, at the temperature that the oven had then, and by the baking curve above. Its seconds in each zone, and the time when it came off, are exact too.
 - A panel is good exactly when those times and that heat are all within the limits. A spoiled one is given every reason that applies, and no other.
-- Each panel that comes off has one report, in the order they were loaded and hung, and in the color that it was loaded for.
+- Each panel that comes off has one report, in the order they were numbered and hung, and in the color that it was loaded or ordered in.
+
+**The orders**
+- An order's good and hanging panels together never exceed its count. Unless it's canceled, it's done exactly when it has that many good ones.
+- An order's `hanging`, `good` and `spoiled` count exactly the panels that were hung for it, and none from `LOAD` or from an earlier order of the same name. `finished` is when its last good panel came off, and its `gap_hooks` counts exactly the hooks that stayed empty while it was next.
+- Nothing is hung for a done or canceled order, and it never opens again. An order stays in the book while it has a panel hanging.
 
 **The requests**
 - `LOAD` only adds to the queue, and `SPEED`, `HEAT`, `STOP` and `START` each change only their own control. `RUN` and `FINISH` only let time pass, and `FINISH` ends when the last panel comes off, or after a day. Their replies give the true numbers.
-- Those are only refused for a full queue, or for `FINISH` on a stopped chain, and then nothing changes.
+- `ORDER`, `MOVE`, `CANCEL` and `PURGE` do just what the table says to the book, and give the true numbers. They change nothing else, so no hanging panel.
+- All of those are only refused for a full queue or book, a name that's taken or unknown, `CANCEL` on a closed order or `FINISH` on a stopped chain, and then nothing changes.
 - A report never changes, and is kept until there are 20,000 later ones, so all of a run's reports can be read when it ends.
-- `PANEL` describes the panel that was asked for, whether it's waiting, hanging or finished. `RESULTS` and `CHAIN` list the right panels, in order. All three give the figures above, and `STATUS` gives the line's settings and its true totals of good and spoiled panels.
-- The copy that's made for a trial has the whole line and its totals, and none of its reports. A query or a request in a trial makes no change to the shared line, and any other command is a single change to it.
+- `PANEL` describes the panel that was asked for, whether it's waiting, hanging or finished. `RESULTS` and `CHAIN` list the right panels, in order. All three give the figures above, and `STATUS` gives the line's settings and its true totals of good and spoiled panels. `ORDERS` lists the whole book in sequence, with each order's figures.
+- The copy that's made for a trial has the whole line, its book and its totals, and none of its reports. A query or a request in a trial makes no change to the shared line, and any other command is a single change to it.
 
 **Where the proofs stop.** They begin with a request that has been parsed and given to a trial or the shared line, and end with the text of that line's reply. They're about requests that complete, so they don't rule out a panic: counters are checked for overflow at run time. They take the cleaning gaps and each color's baking limit from the program's own table, and rely on Stet's `shared_state` to apply each change whole.
 
@@ -100,4 +124,4 @@ These hold for the shared line and for every trial, whatever callers load and se
 - the numbers in the table of colors, and the starting settings
 - the order of a panel's reasons, and the names of the zones
 
-Other tests cover `COLORS`, bad requests and the wording of errors, the limits on a line's length and on silence, callers that act at once, the largest requests, and a full server.
+Other tests cover `COLORS`, bad requests and the wording of errors, the ranges of arguments, the limits on a line's length and on silence, remakes without end, callers that act at once, the largest requests, and a full server.
