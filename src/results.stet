@@ -17,6 +17,13 @@ pub type Results {
   claim @forgotten <= @count and @count == @all.size and @count - @forgotten <= max_reports
   claim @spoiled == count_spoiled(@all)
   claim every number in @forgotten + 1..=@count { @kept.get(slot(number)) == @all[number - 1] }
+  // **Memory.** The table has a row for each of those reports and no other, so they can't pile up.
+  claim @kept.size() == @count - @forgotten <= 20_000
+  // The rows in use are in a ring, which starts at the oldest report's.
+  claim every key: Int {
+    @kept.has(key)
+      == (0 <= key < 20_000 and (key - @forgotten - 1).floor_mod(20_000) < @count - @forgotten)
+  }
 
 // A report takes the place of the one that it pushes out. A change holds each row that it touches
 // in memory, so this needs half as much as adding one row and removing another.
