@@ -15,7 +15,7 @@ pub type Book { pub readonly orders: List<Order> = [] }
   // **Counts.** An order never gets more good panels than its count, or has more on their way.
   claim every order in @orders { order.good + order.hanging <= order.terms.count }
   claim every order in @orders {
-    order.state is :canceled or (order.state is :done(_)) == (order.good == order.terms.count)
+    order.state is :canceled or (order.state is :done) == (order.good == order.terms.count)
   }
 
 pub fn Book.new() -> Book { Book {} }
@@ -29,6 +29,7 @@ pub spec fn Book.has_only_added_since(self, start: Book, terms: Terms, moves: Si
         state: :open,
         hanging: 0,
         good: 0,
+        last_good_at: 0,
         spoiled: 0,
         gap_hooks: 0,
         taken_at: proof_only(moves),
@@ -50,13 +51,12 @@ pub spec fn Book.has_only_canceled_since(self, start: Book, name: Str) -> Bool {
 }
 
 pub spec fn Book.has_only_purged_since(self, start: Book) -> Bool {
-  @orders == start.orders.filter(
-    order => not (order.state is :done(_) | :canceled and order.hanging == 0)
-  )
+  @orders
+    == start.orders.filter(order => not (order.state is :done | :canceled and order.hanging == 0))
 }
 
 // The book has the same orders as at `start`, in the same sequence. None has been canceled, and one
-// that was closed still is.
+// that was closed still is. A done one keeps its finishing time.
 pub spec fn Book.has_only_counted_since(self, start: Book) -> Bool {
   @orders.size == start.orders.size and every i, order in start.orders {
     @orders[i].terms == order.terms
@@ -66,6 +66,7 @@ pub spec fn Book.has_only_counted_since(self, start: Book) -> Bool {
       } else {
         @orders[i].state == order.state
       }
+      and if order.state is :done { @orders[i].last_good_at == order.last_good_at }
   }
 }
 

@@ -82,13 +82,13 @@ pub type Line {
     order.gap_hooks == @arrivals.count(arrival => arrival.is_gap_for(order))
   }
 
-// An order's totals are those of the reports on its panels, and it was done when the last came off.
+// An order's totals are those of the reports on its panels, and so is its last good panel's time.
 spec fn has_true_totals(order: Order, reported: [Report]) -> Bool {
   own = reported.filter(report => order.owns(report.panel.order, report.panel.hook))
   order.good == own.count(report => report.panel.is_good())
     and order.spoiled == own.count(report => not report.panel.is_good())
-    and if order.state is :done(time) {
-      own.last() is some(last) and last.panel.is_good() and last.time == time
+    and if own.last_where(report => report.panel.is_good()) is some(last) {
+      order.last_good_at == last.time
     }
 }
 

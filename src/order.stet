@@ -11,14 +11,14 @@ pub type DueTime = Int where 0 <= it <= 1_000_000_000  // on the line's clock
 // since a copy in each of 20,000 reports would take more memory than a caller is given.
 pub data Terms { name: Frozen<OrderName>, count: OrderCount, color: Color, due: DueTime }
 
-// A done order has the time when its last good panel came off.
-pub type OrderState = open | done(finished: Size) | canceled
+pub type OrderState = open | done | canceled
 
 pub data Order {
   terms: Terms,
   state: OrderState = :open,
   hanging: Size = 0,
   good: Size = 0,
+  last_good_at: Size = 0,  // when its latest good panel came off, if it has one
   spoiled: Size = 0,
   gap_hooks: Size = 0,  // how many hooks its next panel has had to let pass
   // How many moves the chain had made when it was taken. This tells it from a purged order that had
@@ -39,6 +39,12 @@ pub fn Order.waiting(self) -> Int {
 // Counts one of its panels, which came off at `time`.
 pub fn Order.count_finished(edit self, is_good: Bool, time: Size) {
   @hanging -= 1
-  if is_good { @good += 1 } else { @spoiled += 1 }
-  if @state is :open and @good == @terms.count { @state = :done(time) }
+  if is_good {
+    @good += 1
+    @last_good_at = time
+  } else {
+    @spoiled += 1
+  }
+
+  if @state is :open and @good == @terms.count { @state = :done }
 }

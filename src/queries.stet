@@ -116,8 +116,10 @@ fn describe_order(order: Order) -> Text {
   match order.state {
     :open => "{terms} state=open {left} {totals}"
     :canceled => "{terms} state=canceled {left} {totals}"
-    :done(finished) =>
+    :done => {
+      finished = order.last_good_at
       "{terms} state=done {left} {totals} finished={finished} late={max(finished - due, 0)}"
+    }
   }
 }
 

@@ -35,7 +35,8 @@ pub spec fn order_row(order: Order) -> [u8] {
   match order.state {
     :open => start + " state=open waiting={terms.count - order.good - order.hanging}" + totals
     :canceled => start + " state=canceled waiting=0" + totals
-    :done(time) => {
+    :done => {
+      time = order.last_good_at
       late = if time > terms.due { time - terms.due } else { 0 }
       start + " state=done waiting=0" + totals + " finished={time} late={late}"
     }
