@@ -1,5 +1,5 @@
 // The book of orders, in the sequence that they're served.
-import ./order { Order, Terms }
+import ./order { Order, OrderCount, Terms }
 import ./panel { Panel }
 import ./refusal { Refusal }
 
@@ -20,7 +20,7 @@ pub type Book { pub readonly orders: List<Order> = [] }
 
 pub fn Book.new() -> Book { Book {} }
 
-// The next four say all that each request does to the book.
+// The next five say all that each request does to the book.
 pub spec fn Book.has_only_added_since(self, start: Book, terms: Terms, moves: Size) -> Bool {
   @orders
     == start.orders + [
@@ -41,6 +41,21 @@ pub spec fn Book.has_only_moved_since(self, start: Book, name: Str, place: Place
   from = start.orders.find_where(order => order.terms.name.value == name) else return false
   to = min(place, start.orders.size) - 1
   @orders.get(to) == start.orders[from] and @orders.without(to) == start.orders.without(from)
+}
+
+pub spec fn Book.has_only_resized_since(self, start: Book, name: Str, count: OrderCount) -> Bool {
+  @orders.size == start.orders.size and every i, order in start.orders {
+    @orders[i]
+      == if order.terms.name.value == name {
+        Order {
+          ..order,
+          terms: Terms { ..order.terms, count },
+          state: if order.good == count { :done } else { :open },
+        }
+      } else {
+        order
+      }
+  }
 }
 
 pub spec fn Book.has_only_canceled_since(self, start: Book, name: Str) -> Bool {
@@ -78,6 +93,10 @@ pub spec fn Book.has_open(self, name: Str) -> Bool {
   @orders.any(order => order.terms.name.value == name and order.state is :open)
 }
 
+pub spec fn Book.named(self, name: Str) -> Order? {
+  @orders.first_where(order => order.terms.name.value == name)
+}
+
 fn Book.index_of(self, name: Str) -> Size? {
   @orders.find_where(order => order.terms.name.value == name)
 }
@@ -101,6 +120,23 @@ pub fn Book.move(edit self, name: Str, place: Place) -> Int fails Refusal {
   order = @orders.remove(from)
   @orders.insert(to, order)
   to + 1
+}
+
+// Gives an open order a new count, and returns how many of its panels now wait.
+pub fn Book.resize(edit self, name: Str, count: OrderCount) -> Int fails Refusal {
+  claim if succeeds { @has_only_resized_since(old self, name, count) }
+
+  index = @index_of(name) else fail Refusal.no_such_order
+  edit order = @orders[index]
+  if order.state is not :open { fail Refusal.order_closed }
+
+  // A hanging panel can't be taken back, and may yet come off good.
+  least = order.good + order.hanging
+  if count < least { fail Refusal.count_too_low(least) }
+
+  order.terms.count = count
+  if order.good == count { order.state = :done }
+  order.waiting()
 }
 
 // Hangs nothing more for an open order, and returns how many of its panels were waiting.

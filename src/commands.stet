@@ -13,8 +13,12 @@ pub fn carry_out(edit plant: Plant, command: Command) -> Text fails Refusal {
     :finish if was.is_stopped => fails Refusal.chain_stopped
     :order(terms) if was.book.has(terms.name.value) => fails Refusal.name_taken
     :order(_) if was.book.orders.size == 250 => fails Refusal.book_full
-    :move(name, _) | :cancel(name) if not was.book.has(name) => fails Refusal.no_such_order
-    :cancel(name) if not was.book.has_open(name) => fails Refusal.order_closed
+    :move(name, _) | :resize(name, _) | :cancel(name) if not was.book.has(name) =>
+      fails Refusal.no_such_order
+    :resize(name, _) | :cancel(name) if not was.book.has_open(name) => fails Refusal.order_closed
+    :resize(name, count)
+      if was.book.named(name) is some(order) and count < order.good + order.hanging =>
+        fails Refusal.count_too_low(least) and least == order.good + order.hanging
     else => succeeds
   }
 
@@ -33,7 +37,8 @@ pub fn carry_out(edit plant: Plant, command: Command) -> Text fails Refusal {
       :run(seconds) => line.has_only_run_since(was) and line.clock == was.clock + seconds
       :finish => line.has_only_run_since(was)
         and (line.panels_left() == 0 or line.clock == was.clock + 86_400)
-      :order(_) | :move(_, _) | :cancel(_) | :purge => line.has_only_changed_book_since(was)
+      :order(_) | :move(_, _) | :resize(_, _) | :cancel(_) | :purge =>
+        line.has_only_changed_book_since(was)
     }
   }
 
@@ -42,6 +47,7 @@ pub fn carry_out(edit plant: Plant, command: Command) -> Text fails Refusal {
     match command {
       :order(terms) => book.has_only_added_since(was.book, terms, was.chain.moves)
       :move(name, place) => book.has_only_moved_since(was.book, name, place)
+      :resize(name, count) => book.has_only_resized_since(was.book, name, count)
       :cancel(name) => book.has_only_canceled_since(was.book, name)
       :purge => book.has_only_purged_since(was.book)
       else => true  // The claim above covers the book too.
@@ -73,6 +79,8 @@ pub fn carry_out(edit plant: Plant, command: Command) -> Text fails Refusal {
       :speed(_) | :heat(_) | :stop | :start => result == "OK\n"
       :order(_) => result == "OK place={line.book.orders.size}\n"
       :move(_, place) => result == "OK place={min(place, line.book.orders.size)}\n"
+      :resize(name, count) => line.book.named(name) is some(order)
+        and result == "OK waiting={count - order.good - order.hanging}\n"
       :cancel(_) => result == "OK dropped={was.book.waiting() - line.book.waiting()}\n"
       :purge => result == "OK purged={was.book.orders.size - line.book.orders.size}\n"
     }
@@ -91,6 +99,7 @@ pub fn carry_out(edit plant: Plant, command: Command) -> Text fails Refusal {
     :finish => return describe_run(plant.finish(), plant)
     :order(terms) => return "OK place={plant.add_order(terms)}\n"
     :move(name, place) => return "OK place={plant.move_order(name, place)}\n"
+    :resize(name, count) => return "OK waiting={plant.resize_order(name, count)}\n"
     :cancel(name) => return "OK dropped={plant.cancel_order(name)}\n"
     :purge => return "OK purged={plant.purge_orders()}\n"
   }

@@ -4,7 +4,7 @@ import ./arrival { Arrival, next_panel }
 import ./book { Book, Place }
 import ./chain { Chain, Second, has_true_times, heat_received }
 import ./colors { Color, cleaning_hooks }
-import ./order { Order, Terms }
+import ./order { Order, OrderCount, Terms }
 import ./oven { Oven, Temperature, seconds_per_degree }
 import ./panel { Panel }
 import ./refusal { Refusal }
@@ -155,6 +155,10 @@ pub fn Line.add_order(edit self, terms: Terms) -> Int fails Refusal {
 
 pub fn Line.move_order(edit self, name: Str, place: Place) -> Int fails Refusal {
   @book.move(name, place)
+}
+
+pub fn Line.resize_order(edit self, name: Str, count: OrderCount) -> Int fails Refusal {
+  @book.resize(name, count)
 }
 
 pub fn Line.cancel_order(edit self, name: Str) -> Int fails Refusal { @book.cancel(name) }

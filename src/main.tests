@@ -498,3 +498,127 @@ test "callers that cancel and run at once account for every panel of an order" w
     expect send("a", "FINISH").ends_with(" good={10 - dropped} spoiled=0 left=0")
   })
 }
+
+fn cut_doors_to_70() {
+  _ = send("a", "ORDER doors 100 white 2400\nORDER lids 50 black 4000\nRUN 900")
+  expect send("a", "RESIZE Doors 70") == "OK waiting=10"
+}
+
+test "an order that's cut keeps its place and its hanging panels" with scenarios {
+  with_server(() => {
+    cut_doors_to_70()
+    expect send("a", "STATUS").contains(" waiting=60 hanging=60 ")
+    expect send("a", "ORDERS") == """
+      OK lines=2
+      order=doors color=white count=70 due=2400 state=open waiting=10 hanging=60 good=0 spoiled=0 gap_hooks=0
+      order=lids color=black count=50 due=4000 state=open waiting=50 hanging=0 good=0 spoiled=0 gap_hooks=0
+      """
+    expect send("a", "FINISH") == "OK time=3045 good=120 spoiled=0 left=0"
+    expect send("a", "ORDERS")
+      .lines()[1]
+      .ends_with(" good=70 spoiled=0 gap_hooks=0 finished=2250 late=0")
+  })
+}
+
+test "an order that's cut is still remade" with scenarios {
+  with_server(() => {
+    cut_doors_to_70()
+    _ = send("a", "STOP\nRUN 300\nSTART")
+    expect send("a", "FINISH") == "OK time=4005 good=120 spoiled=29 left=0"
+    expect send("a", "ORDERS") == """
+      OK lines=2
+      order=doors color=white count=70 due=2400 state=done waiting=0 hanging=0 good=70 spoiled=29 gap_hooks=11 finished=3315 late=915
+      order=lids color=black count=50 due=4000 state=done waiting=0 hanging=0 good=50 spoiled=0 gap_hooks=7 finished=4005 late=5
+      """
+  })
+}
+
+test "one more panel, after the color has changed, costs two more changes" with scenarios {
+  with_server(() => {
+    _ = send("a", "ORDER a 2 white 1300\nORDER b 10 black 2000\nRUN 120")
+    expect send("a", "RESIZE a 3") == "OK waiting=1"
+    expect send("a", "FINISH") == "OK time=1650 good=13 spoiled=0 left=0"
+    expect send("a", "PANEL 6").ends_with(" order=a")
+    expect send("a", "ORDERS") == """
+      OK lines=2
+      order=a color=white count=3 due=1300 state=done waiting=0 hanging=0 good=3 spoiled=0 gap_hooks=11 finished=1500 late=200
+      order=b color=black count=10 due=2000 state=done waiting=0 hanging=0 good=10 spoiled=0 gap_hooks=6 finished=1650 late=0
+      """
+  })
+}
+
+test "RESIZE in a trial leaves the live book alone, and can be repeated" with scenarios {
+  with_server(() => {
+    _ = send("a", "ORDER a 10 red 0\nTRIAL")
+    for _ in 0..2 { expect send("a", "RESIZE a 20000") == "OK waiting=20000" }
+    _ = send("a", "LIVE")
+    expect send("a", "ORDERS")
+      == "OK lines=1\norder=a color=red count=10 due=0 state=open waiting=10 hanging=0 good=0 spoiled=0 gap_hooks=0"
+  })
+}
+
+test "RESIZE judges its arguments first, and then needs an open order" with scenarios {
+  with_server(() => {
+    _ = send("a", "ORDER a 1 red 0\nFINISH\nORDER b 5 red 0\nCANCEL b")
+    before = send("a", "ORDERS")
+    for arguments in ["a 2", "b 6", "a 1"] {
+      expect send("a", "RESIZE {arguments}") == "ERR order_closed"
+    }
+
+    expect send("a", "RESIZE c 1") == "ERR no_such_order"
+    for arguments in ["c 0", "a 20001", "a", "a_b 1", "a 1 1"] {
+      reply = write_bytes("a", "RESIZE {arguments}\n", 1s)
+      expect reply.bytes() == "ERR usage RESIZE <name> <1-20000>\n"
+      expect not reply.is_closed()
+    }
+
+    expect send("a", "ORDERS") == before
+  })
+}
+
+test "an order can't be cut below its good and hanging panels" with scenarios {
+  with_server(() => {
+    _ = send("a", "{each("LIVE", "TRIAL")}\nORDER a 100 red 0\nRUN 1350")  // 10 good, 80 hanging
+    before = send("a", "ORDERS\nCHAIN")
+    for count in [1, 10, 80, 89] {
+      expect send("a", "RESIZE a {count}") == "ERR count_too_low least=90"
+    }
+
+    expect send("a", "ORDERS\nCHAIN") == before
+    expect send("a", "RESIZE a 90") == "OK waiting=0"
+    expect send("a", "FINISH") == "OK time=2550 good=80 spoiled=0 left=0"
+    expect send("a", "ORDERS").ends_with(
+      " state=done waiting=0 hanging=0 good=90 spoiled=0 gap_hooks=0 finished=2550 late=2550"
+    )
+  })
+}
+
+test "an order that's cut to its good panels is done, as of the last good one" with scenarios {
+  with_server(() => {
+    // A stop spoils the third panel in the booth, and LOAD's panels keep it from being remade.
+    _ = send("a", "ORDER a 5 red 1300\nRUN 45\nLOAD 200 red\nRUN 285\nSTOP\nRUN 100\nSTART")
+    expect send("a", "RESIZE a 2") == "ERR count_too_low least=3"
+    expect send("a", "RUN 1500").contains(" spoiled=1 ")
+    expect send("a", "RESIZE a 2") == "OK waiting=0"
+    expect send("a", "ORDERS")
+      == "OK lines=1\norder=a color=red count=2 due=1300 state=done waiting=0 hanging=0 good=2 spoiled=1 gap_hooks=0 finished=1330 late=30"
+    expect send("a", "RESIZE a 3") == "ERR order_closed"
+    expect send("a", "PURGE") == "OK purged=1"
+  })
+}
+
+test "callers that cut an order and run at once never get more than its count" with scenarios {
+  with_server(() => {
+    _ = send("a", "ORDER a 10 red 0")
+    requests = ["RESIZE a 4", "RUN 30", "RUN 45"]
+    replies = simulate(only: [], () => tasks.map_index(3, i => send("caller-{i}", requests[i])))
+    count = match replies[0] {
+      "OK waiting=4" | "OK waiting=2" | "OK waiting=1" => 4
+      "ERR count_too_low least=5" => 10
+      else => panic("no order of the requests gives that reply")
+    }
+
+    expect send("a", "FINISH").ends_with(" good={count} spoiled=0 left=0")
+    expect send("a", "ORDERS").contains(" count={count} due=0 state=done ")
+  })
+}

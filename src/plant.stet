@@ -3,7 +3,7 @@ import shared_state { SharedState, Visitor }
 import ./book { Place }
 import ./colors { Color }
 import ./line { Line, PanelCount, RunSeconds, Speed }
-import ./order { Terms }
+import ./order { OrderCount, Terms }
 import ./oven { Temperature }
 import ./refusal { Refusal }
 import ./results { Results, Tally }
@@ -43,6 +43,10 @@ pub fn Plant.add_order(edit self, terms: Terms) -> Int fails Refusal { @line.add
 
 pub fn Plant.move_order(edit self, name: Str, place: Place) -> Int fails Refusal {
   @line.move_order(name, place)
+}
+
+pub fn Plant.resize_order(edit self, name: Str, count: OrderCount) -> Int fails Refusal {
+  @line.resize_order(name, count)
 }
 
 pub fn Plant.cancel_order(edit self, name: Str) -> Int fails Refusal { @line.cancel_order(name) }

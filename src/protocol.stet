@@ -17,6 +17,7 @@ pub type Command =
   | finish
   | order(Terms)
   | move(OrderName, Place)
+  | resize(OrderName, OrderCount)
   | cancel(OrderName)
   | purge
 
@@ -42,6 +43,7 @@ table Verb | usage: Str {
   finish   | "FINISH"
   order    | "ORDER <name> <1-20000> <color> <0-1000000000>"
   move     | "MOVE <name> <1-250>"
+  resize   | "RESIZE <name> <1-20000>"
   cancel   | "CANCEL <name>"
   purge    | "PURGE"
   trial    | "TRIAL"
@@ -72,6 +74,8 @@ fn parse_arguments(verb: Verb, arguments: [Str]) -> Request? {
     }))
     (:move, [name, place]) =>
       :change(:move(try OrderName.of(name), try Place.of(try number(place))))
+    (:resize, [name, count]) =>
+      :change(:resize(try OrderName.of(name), try OrderCount.of(try number(count))))
     (:cancel, [name]) => :change(:cancel(try OrderName.of(name)))
     (:purge, []) => :change(:purge)
     (:trial, []) => :trial
