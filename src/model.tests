@@ -78,6 +78,20 @@ pub fn Model.move(edit self, name: Str, place: Int) -> Text {
   "OK place={ahead.size + 1}\n"
 }
 
+pub fn Model.resize(edit self, name: Str, count: Int) -> Text {
+  id = @find(name) else return "ERR no_such_order\n"
+  if @state(id) != "open" { return "ERR order_closed\n" }
+  if count < @made_for(name) { return "ERR count_too_low least={@made_for(name)}\n" }
+  @orders[id].count = count
+  "OK waiting={@waiting_for(id)}\n"
+}
+
+// How many good panels the order of that name would have, if all its hanging ones came off good.
+pub fn Model.made_for(self, name: Str) -> Int {
+  id = @find(name) else return 0
+  @orders[id].good_times.size + @hanging_for(id)
+}
+
 pub fn Model.cancel(edit self, name: Str) -> Text {
   id = @find(name) else return "ERR no_such_order\n"
   if @state(id) != "open" { return "ERR order_closed\n" }

@@ -25,7 +25,16 @@ type Steps = List<(CallerIndex, Step, Seconds)> where it.size <= 12
 type Name = a | b | c | d
 type Place = Int where 1 <= it <= 5
 type Due = Int where 0 <= it <= 5000
-type BookStep = order(Name, Batch, ColorIndex, Due) | move(Name, Place) | cancel(Name) | purge
+type Margin = Int where -1 <= it <= 1
+
+type BookStep =
+  | order(Name, Batch, ColorIndex, Due)
+  | move(Name, Place)
+  | resize(Name, Batch)
+  | cut(Name, Margin)  // a RESIZE to about the lowest count, which a random one would seldom hit
+  | cancel(Name)
+  | purge
+
 type OrderSteps = List<(CallerIndex, BookStep, Step, Seconds)> where it.size <= 12
 
 // A connection's trial, if it has one, and the model of that trial.
@@ -63,9 +72,16 @@ fn compare_book_step(edit trial: Plant?, edit model: Model, step: BookStep) {
     ) == model.order(name.name, count, color, due)
     :move(name, place) =>
       expect ask(edit trial, "MOVE {name.name} {place}") == model.move(name.name, place)
+    :resize(name, count) => compare_resize(edit trial, edit model, name, count)
+    :cut(name, margin) =>
+      compare_resize(edit trial, edit model, name, max(model.made_for(name.name) + margin, 1))
     :cancel(name) => expect ask(edit trial, "CANCEL {name.name}") == model.cancel(name.name)
     :purge => expect ask(edit trial, "PURGE") == model.purge()
   }
+}
+
+fn compare_resize(edit trial: Plant?, edit model: Model, name: Name, count: Int) {
+  expect ask(edit trial, "RESIZE {name.name} {count}") == model.resize(name.name, count)
 }
 
 // At settings that spoil every panel, FINISH would remake them for a whole day, which is too slow

@@ -71,10 +71,18 @@ fn run_largest_book(port: net.Port, which_line: Str) {
     check(ask(edit caller, "ORDER {name} 20000 red 1000000000"), "OK place={i + 1}")
   }
 
+  for name in names {
+    check(ask(edit caller, "RESIZE {name} 1"), "OK waiting=1")
+    check(ask(edit caller, "RESIZE {name} 20000"), "OK waiting=20000")
+  }
+
   for name in names[1..] { check(ask(edit caller, "CANCEL {name}"), "OK dropped=20000") }
   check(ask(edit caller, "MOVE {names[0]} 250"), "OK place=250")
   check(ask(edit caller, "RUN 86400"), "OK time=293280 good=0 spoiled=14320 left=20000")
   check(ask(edit caller, "FINISH"), "OK time=379680 good=0 spoiled=14400 left=20000")
+  check(ask(edit caller, "RESIZE {names[0]} 79"), "ERR count_too_low least=80")
+  check(ask(edit caller, "RESIZE {names[0]} 80"), "OK waiting=0")
+  check(ask(edit caller, "RESIZE {names[0]} 20000"), "OK waiting=19920")
 
   terms = "color=red count=20000 due=1000000000"
   canceled = "state=canceled waiting=0 hanging=0 good=0 spoiled=0 gap_hooks=0"
