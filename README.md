@@ -45,6 +45,7 @@ A request is one line of up to 256 bytes, in either case. The reply is `OK`, wit
 | `LOAD count color` | Queues panels to be hung, and gives the `first` and `last` of their numbers. Up to 20,000 of these can wait. |
 | `ORDER name count color due` | Adds an order for 1 to 20,000 good panels at the end of the book, and gives its `place`. A name is 1 to 20 ASCII letters, digits or hyphens, and is shown in lower case. `due` is a time from 0 to 1,000,000,000, and only affects `late`. The book holds 250 orders. |
 | `MOVE name place` | Puts any order at that place, from 1 to 250, or last if the book is shorter. Gives the `place` that it got. |
+| `RESIZE name count` | Gives an open order a new count, from 1 to 20,000, and gives how many of its panels are now `waiting`. The count is the whole order's, and can't be less than its good and hanging panels. |
 | `CANCEL name` | Hangs nothing more for an open order, and gives how many waiting panels were `dropped`. Its hanging panels go on and are counted, but it stays canceled. |
 | `PURGE` | Removes every done or canceled order that has nothing hanging, and gives how many were `purged`. |
 | `ORDERS` | Lists the book in sequence. An order's `state` is `open`, `done` or `canceled`. A done one also has `finished`, when its last good panel came off, and `late`, the seconds from `due` to then, or 0. |
@@ -63,7 +64,19 @@ A request is one line of up to 256 bytes, in either case. The reply is `OK`, wit
 
 `STATUS`'s `waiting` and a run's `left` include the orders' waiting panels. `PANEL`, `CHAIN` and `RESULTS` end the line for an order's panel with `order=name`, even after a purge.
 
-A refused request changes nothing. The errors are `usage …`, `queue_full`, `chain_stopped` (for `FINISH`), `name_taken`, `book_full`, `no_such_order`, `order_closed` (for `CANCEL`), `no_such_panel` and `forgotten oldest=N`. The server also closes the connection after `unknown_command`, `line_too_long` or `server_full`, and after ten minutes of silence.
+A refused request changes nothing. The errors are `usage …`, `queue_full`, `chain_stopped` (for `FINISH`), `name_taken`, `book_full`, `no_such_order`, `order_closed` (for `RESIZE` and `CANCEL`), `count_too_low least=N`, `no_such_panel` and `forgotten oldest=N`. The server also closes the connection after `unknown_command`, `line_too_long` or `server_full`, and after ten minutes of silence.
+
+**Changing a count.** A resized order keeps its name, color, due time, place and figures so far. From the next hook on, hanging and remakes go by the new count. `RESIZE` gives the first of these replies that applies:
+
+| Reply | When |
+|-|-|
+| `ERR usage RESIZE <name> <1-20000>` | An argument is bad, missing or extra. |
+| `ERR no_such_order` | No order in the book has that name. |
+| `ERR order_closed` | The order is done or canceled. |
+| `ERR count_too_low least=N` | The order already has N good and hanging panels, and the count is lower. They could all come off good, so the lowest count that it can take now is N. |
+| `OK waiting=N` | The order has that count, which may be the one it had, and N of its panels wait. |
+
+An order with nothing hanging that's cut to its good panels is done at once, and can't be raised again. Its `finished` is still when its last good panel came off.
 
 ## The line
 Whenever the chain moves on by a hook, the next panel is hung at position 0, unless that hook has to stay empty. So a new panel always waits for the next move, even if the hook that's there now is empty. It comes off when it reaches position 80.
@@ -110,8 +123,8 @@ These hold for the shared line and for every trial, whatever callers load, order
 
 **The requests**
 - `LOAD` only adds to the queue, and `SPEED`, `HEAT`, `STOP` and `START` each change only their own control. `RUN` and `FINISH` only let time pass, and `FINISH` ends when the last panel comes off, or after a day. Their replies give the true numbers.
-- `ORDER`, `MOVE`, `CANCEL` and `PURGE` do just what the table says to the book, and give the true numbers. They change nothing else, so no hanging panel.
-- All of those are only refused for a full queue or book, a name that's taken or unknown, `CANCEL` on a closed order or `FINISH` on a stopped chain, and then nothing changes.
+- `ORDER`, `MOVE`, `RESIZE`, `CANCEL` and `PURGE` do just what the table says to the book, and give the true numbers. They change nothing else, so no hanging panel. `RESIZE` changes no other order, and only changes its own order's count, and its state if that makes it done.
+- All of those are only refused for a full queue or book, a name that's taken or unknown, `RESIZE` or `CANCEL` on a closed order, a count below an order's good and hanging panels, or `FINISH` on a stopped chain, and then nothing changes.
 - A report never changes, and is kept until there are 20,000 later ones, so all of a run's reports can be read when it ends. A line holds no reports in memory beyond the latest 20,000.
 - `PANEL` describes the panel that was asked for, whether it's waiting, hanging or finished. `RESULTS` and `CHAIN` list the right panels, in order. All three give the figures above, and `STATUS` gives the line's settings and its true totals of good and spoiled panels. `ORDERS` lists the whole book in sequence, with each order's figures.
 - The copy that's made for a trial has the whole line, its book and its totals, and none of its reports. A query or a request in a trial makes no change to the shared line, and any other command is a single change to it.
