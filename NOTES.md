@@ -14,7 +14,7 @@
 7. An order never gets more good panels than its count, and unless it's canceled, it's done exactly when it has that many.
 8. Each panel counts once, for the order that it was hung for. A panel from `LOAD` counts for none.
 9. `RESIZE` changes no other order, and a refused one changes nothing.
-10. A line holds no reports in memory beyond the latest 20,000.
+10. Between requests, a line holds no reports in memory beyond the latest 20,000.
 
 ## Other rules
 - The zones' lengths, the colors, the cleaning gaps and the baking curve are made up, and the owner has chosen to keep them.

@@ -125,7 +125,7 @@ These hold for the shared line and for every trial, whatever callers load, order
 - `LOAD` only adds to the queue, and `SPEED`, `HEAT`, `STOP` and `START` each change only their own control. `RUN` and `FINISH` only let time pass, and `FINISH` ends when the last panel comes off, or after a day. Their replies give the true numbers.
 - `ORDER`, `MOVE`, `RESIZE`, `CANCEL` and `PURGE` do just what the table says to the book, and give the true numbers. They change nothing else, so no hanging panel. `RESIZE` changes no other order, and only changes its own order's count, and its state if that makes it done.
 - All of those are only refused for a full queue or book, a name that's taken or unknown, `RESIZE` or `CANCEL` on a closed order, a count below an order's good and hanging panels, or `FINISH` on a stopped chain, and then nothing changes.
-- A report never changes, and is kept until there are 20,000 later ones, so all of a run's reports can be read when it ends. A line holds no reports in memory beyond the latest 20,000.
+- A report never changes, and is kept until there are 20,000 later ones, so all of a run's reports can be read when it ends. Between requests, a line holds no reports in memory beyond the latest 20,000.
 - `PANEL` describes the panel that was asked for, whether it's waiting, hanging or finished. `RESULTS` and `CHAIN` list the right panels, in order. All three give the figures above, and `STATUS` gives the line's settings and its true totals of good and spoiled panels. `ORDERS` lists the whole book in sequence, with each order's figures.
 - The copy that's made for a trial has the whole line, its book and its totals, and none of its reports. A query or a request in a trial makes no change to the shared line, and any other command is a single change to it.
 
