@@ -109,10 +109,10 @@ Whenever the chain moves on by a hook, the next panel is hung at position 0, unl
 These hold for the shared line and for every trial, whatever callers load, order and set.
 
 **The line**
-- A panel never enters the booth until the empty hooks for its change of color have passed, and that's always at least three. A stop doesn't clean the booth.
-- Each hook takes the next panel, chosen as above, if it's far enough behind the panel before, and otherwise stays empty. So a panel from `LOAD` takes the first such hook that arrives after it was loaded. `gap_hooks` counts exactly the hooks that panels had to let pass.
+- A panel never enters the booth until the empty hooks for its change of color have passed. Any change takes at least three. A stop doesn't clean the booth.
+- A hook only stays empty if no panel waits, or the next one needs that gap for cleaning. Otherwise it takes the next panel, chosen as under **Orders** above. `gap_hooks` counts exactly the hooks that panels had to let pass.
 - A stopped chain moves nothing, and a running one keeps exactly to its speed. The oven moves a degree toward its target every 6 seconds, and in no other way.
-- A panel's heat is the sum over every second that it has hung in the oven, moving or stopped, at the temperature that the oven had then, and by the baking curve above. Its seconds in each zone, and the time when it came off, are exact too.
+- A panel's heat counts every second that it has hung in the oven, moving or stopped. Each second goes by the baking curve above, at the oven's real temperature. Its seconds in each zone, and the time when it came off, are exact too.
 - A panel is good exactly when those times and that heat are all within the limits. A spoiled one is given every reason that applies, and no other.
 - Each panel that comes off has one report, in the order they were numbered and hung, and in the color that it was loaded or ordered in.
 
@@ -123,13 +123,15 @@ These hold for the shared line and for every trial, whatever callers load, order
 
 **The requests**
 - `LOAD` only adds to the queue, and `SPEED`, `HEAT`, `STOP` and `START` each change only their own control. `RUN` and `FINISH` only let time pass, and `FINISH` ends when the last panel comes off, or after a day. Their replies give the true numbers.
-- `ORDER`, `MOVE`, `RESIZE`, `CANCEL` and `PURGE` do just what the table says to the book, and give the true numbers. They change nothing else, so no hanging panel. `RESIZE` changes no other order, and only changes its own order's count, and its state if that makes it done.
-- All of those are only refused for a full queue or book, a name that's taken or unknown, `RESIZE` or `CANCEL` on a closed order, a count below an order's good and hanging panels, or `FINISH` on a stopped chain, and then nothing changes.
-- A report never changes, and is kept until there are 20,000 later ones, so all of a run's reports can be read when it ends. Between requests, a line holds no reports in memory beyond the latest 20,000.
+- `ORDER`, `MOVE`, `RESIZE`, `CANCEL` and `PURGE` do just what the table says to the book, and give the true numbers. They change nothing else, so no hanging panel. `RESIZE` changes one order's count, marks it done if it already has that many good panels, and touches no other order.
+- A refused request changes nothing. With valid arguments, the requests above are refused exactly when the queue or book is full, a name is taken or unknown, `RESIZE` or `CANCEL` names a closed order, a count is below an order's good and hanging panels, or `FINISH` finds the chain stopped.
+- A report never changes, and is kept until there are 20,000 later ones. A run never pushes out its own reports, but on the shared line, another caller's run can do so before you read them.
+- Between requests, a line holds no reports beyond the latest 20,000. What's proved is the size of the table that keeps them. The server's real use of memory is only tested.
 - `PANEL` describes the panel that was asked for, whether it's waiting, hanging or finished. `RESULTS` and `CHAIN` list the right panels, in order. All three give the figures above, and `STATUS` gives the line's settings and its true totals of good and spoiled panels. `ORDERS` lists the whole book in sequence, with each order's figures.
-- The copy that's made for a trial has the whole line, its book and its totals, and none of its reports. A query or a request in a trial makes no change to the shared line, and any other command is a single change to it.
+- A trial's copy has the whole line, its book and its totals, and none of its reports.
+- Nothing that's done in a trial changes the shared line, and nor does a request that only reads it. A request that changes it does so in one step.
 
-**Where the proofs stop.** They begin with a request that has been parsed and given to a trial or the shared line, and end with the text of that line's reply. They're about requests that complete, so they don't rule out a panic: counters are checked for overflow at run time. They take the cleaning gaps and each color's baking limit from the program's own table, and rely on Stet's `shared_state` to apply each change whole.
+**Where the proofs stop.** They begin with a request that has been parsed and given to a trial or the shared line. They end with the text of an `OK` reply, or the reason for a refusal, but not the text of its `ERR` line. They're about requests that complete, so they don't rule out a crash, such as from running out of memory or a counter that overflows. They take the cleaning gaps and each color's baking limit from the program's own table, and rely on Stet's `shared_state` to apply each change whole.
 
 **Only tested.** Two callers send generated requests, of every kind but `COLORS`, and each reply is compared with a separate, plain model of the line. That checks what's proved, and also:
 - that each request is parsed as the right one, and is given to the caller's trial or the shared line as it should be
@@ -137,4 +139,4 @@ These hold for the shared line and for every trial, whatever callers load, order
 - the numbers in the table of colors, and the starting settings
 - the order of a panel's reasons, and the names of the zones
 
-Other tests cover `COLORS`, bad requests and the wording of errors, the ranges of arguments, the limits on a line's length and on silence, remakes without end, callers that act at once, the largest requests, and a full server.
+Other tests cover a connection keeping its trial from one request to the next, `COLORS`, bad requests and the wording of errors, the ranges of arguments, the limits on a line's length and on silence, remakes without end, callers that act at once, the largest requests, and a full server.
