@@ -36,3 +36,36 @@ All of it was over TCP, against the built program.
 - **Long batches:** 1,500 one-day trials sent at once, and 900 days on the shared line. Every request was answered, and another caller waited 0.1 s at most. Replies to such a batch come in bursts, the first after 10 to 13 s.
 - **Reports:** 200,000 one-panel orders, in a trial and on the shared line. The latest 20,000 reports had the right numbers and names, and the server stayed under 13 MB.
 - **Full servers** at 48, 56, 64 and 128 MB, where every line kept 20,000 reports on different orders. No caller was dropped. At 32 MB one was, as NOTES.md warns.
+
+## 2027-01-07, a second review, at 394b7fe
+One bug, which takes a full server with a small memory limit. No reply was wrong. The code and NOTES.md haven't changed since the review above, so its bug and its questions still stand.
+
+### Bugs
+**1. A full server drops a caller for lack of memory, at 48 MB and at sizes up to 128 MB.** Start it with `STET_MEMORY=48M`, and connect the six callers that it takes. They take turns, and read each reply before the next request. To *fill* a line, do this 80 times, with a new 20-digit name for every order:
+
+    ORDER 00000000000000000000 1 red 0     (250 of these)
+    FINISH
+    PURGE
+
+Caller 1 fills the shared line. Then in case **(a)**, all six in turn send `TRIAL` and fill their trial. In case **(b)**, only callers 2 to 6 do that, and caller 1, still on the shared line, sends `LOAD 20000 red` and `RUN 86400`.
+
+- **The right answer:** `OK` to every request, and `OK time=482400 good=5680 spoiled=0 left=14320` to that `RUN`. NOTES.md says "Give the server 48 MB or more", and gives this very load as what can fail "with less". The ticket takes 48 MB to be enough for a full server.
+- **What it did in (a):** caller 6's connection was reset at a `FINISH`, with no `ERR` line, and its trial was lost. The log says `task stopped: Memory`. A little more memory doesn't help, since the server then takes more callers. With one caller for each 8 MB, the last was dropped at 56, 64, 96 and 128 MB too. Nobody was at 256 or 512 MB.
+- **What it did in (b):** the `RUN` reset the connection, on each of three servers. It did so again each time that the caller came back and repeated it. The shared line was left as it had been, and `RUN 3600` worked.
+- The review above saw no drop at these sizes, and the details do matter. At 48 MB, nobody was dropped when each order was for two panels or more. With 5-digit names and all six in trials, one was, at a one-day run at `SPEED 10`.
+
+### For the owner to decide
+Each of these was seen. None counts as a bug, since they come from the server library, from TCP, or from numbers that the owner chose to keep.
+1. **Should a caller lose its trial for being slow to read?** NOTES.md warns of that for one that "sends megabytes", but large replies are enough. A caller that asked for 40 pages of `RESULTS` at once, in about 500 bytes, and began to read 75 s later, got five pages and a reset. With 10 pages it got them all.
+2. **Should README.md tell callers to read their replies before they close?** One that sent 5,000 `LOAD 1 red` to the shared line and closed at once had 744 of them carried out. Callers that closed only their sending side had every request answered.
+3. **Should README.md say that speeds 7 to 10 spoil everything?** At those steady speeds, no heat from 120 to 220 °C gave a good panel, so an order is remade without end. Speeds 1 to 6 each have a range of heat that works.
+
+### What was tried
+All of it was over TCP, against the built program, and all but the above behaved as documented.
+- **"Without RESIZE, every request is answered as today":** a build of b1d559c gave the same replies to 120,000 random requests, with books of up to 250 orders.
+- **A trial foretells the line:** 95,000 random requests got the same replies in a trial and then on the shared line, where each `RUN` was split in two.
+- **Edges reached by stopping:** the last good second and the first bad one in the washer, the booth and the flash-off zone, and for each color's baking limit. Also a stop of 50,000 days, which takes the clock past 2^32, and README.md's examples as they're written.
+- **Real time:** silence ends a connection at 600 s, also before a first request or in the middle of one. A trial outlasts 590 s.
+- **How a connection begins and ends:** each command as the first line, names such as `http`, `-` and `007`, a byte at a time, a bad line in the middle of a batch, SIGTERM during a batch, and a port that's in use.
+- **Crowds:** up to 200 callers running one-day trials without a pause. All were answered, though some waited 26 s. Full servers of 6 to 3,012 callers, and with few file descriptors, gave a freed place to the next caller at once.
+- **Leaks:** 750,000 orders that one caller made and another purged, 500 days that one loaded and another ran, and 20,000 connections that left in a trial. The server stayed under 10 MB.
