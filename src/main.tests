@@ -622,3 +622,68 @@ test "callers that cut an order and run at once never get more than its count" w
     expect send("a", "ORDERS").contains(" count={count} due=0 state=done ")
   })
 }
+
+test "an order can be cut at once when a stop has ruined its panels" with scenarios {
+  with_server(() => {
+    _ = send("a", "{each("LIVE", "TRIAL")}\nORDER doors 100 white 2400\nRUN 900\nSTOP\nRUN 2000")
+    expect send("a", "RESIZE doors 10") == "ERR count_too_low least=11"
+    expect send("a", "RESIZE doors 50") == "OK waiting=0"
+    expect send("a", "STATUS").contains(" waiting=0 hanging=60 ")
+    expect send("a", "ORDERS")
+      == "OK lines=1\norder=doors color=white count=50 due=2400 state=open waiting=0 hanging=60 good=0 spoiled=0 gap_hooks=0"
+    expect send("a", "START\nFINISH") == "OK\nOK time=5285 good=50 spoiled=49 left=0"
+  })
+}
+
+test "every hanging panel stands in the way of a cut while none is ruined" with scenarios {
+  with_server(() => {
+    _ = send("a", "ORDER doors 100 white 2400\nRUN 900")
+    expect send("a", "RESIZE doors 50") == "ERR count_too_low least=60"
+  })
+}
+
+test "an order can be done with ruined panels still hanging" with scenarios {
+  with_server(() => {
+    _ = send("a", "ORDER a 12 red 0\nRUN 195\nSTOP\nRUN 700")
+    expect send("a", "RESIZE a 3") == "ERR count_too_low least=4"
+    expect send("a", "RESIZE a 4") == "OK waiting=0"
+    expect send("a", "START\nRUN 1065") == "OK\nOK time=1960 good=4 spoiled=0 left=8"
+    expect send("a", "ORDERS")
+      == "OK lines=1\norder=a color=red count=4 due=0 state=done waiting=0 hanging=8 good=4 spoiled=0 gap_hooks=0 finished=1960 late=1960"
+    expect send("a", "PURGE") == "OK purged=0"
+    expect send("a", "FINISH") == "OK time=2080 good=0 spoiled=8 left=0"
+    expect send("a", "ORDERS")
+      .ends_with(" hanging=0 good=4 spoiled=8 gap_hooks=0 finished=1960 late=1960")
+  })
+}
+
+test "an order that's cut to its good panels is done at once, though a ruined one hangs"
+    with scenarios {
+  with_server(() => {
+    _ = send("a", "ORDER a 1 red 0\nRUN 1170\nRESIZE a 2\nRUN 45\nSTOP\nRUN 700")
+    expect send("a", "RESIZE a 1") == "OK waiting=0"
+    expect send("a", "ORDERS")
+      == "OK lines=1\norder=a color=red count=1 due=0 state=done waiting=0 hanging=1 good=1 spoiled=0 gap_hooks=0 finished=1215 late=1215"
+  })
+}
+
+test "a cut is taken from the second that ruins a panel" with scenarios {
+  with_server(() => {
+    _ = send("a", "ORDER a 2 red 0\nRUN 45\nSTOP\nRUN 585")
+    expect send("a", "PANEL 1").contains(" wash=600 ")
+    expect send("a", "RESIZE a 1") == "ERR count_too_low least=2"
+    _ = send("a", "RUN 1")
+    expect send("a", "RESIZE a 1") == "OK waiting=0"
+  })
+}
+
+test "an underbaked panel is only ruined once it has left the oven" with scenarios {
+  with_server(() => {
+    _ = send("a", "SPEED 5\nORDER a 5 red 0\nRUN 875")
+    expect send("a", "PANEL 1").contains(" position=71 ")
+    expect send("a", "RESIZE a 4") == "ERR count_too_low least=5"
+    _ = send("a", "RUN 1")
+    expect send("a", "RESIZE a 3") == "ERR count_too_low least=4"
+    expect send("a", "RESIZE a 4") == "OK waiting=0"
+  })
+}
