@@ -17,8 +17,8 @@ pub fn carry_out(edit plant: Plant, command: Command) -> Text fails Refusal {
       fails Refusal.no_such_order
     :resize(name, _) | :cancel(name) if not was.book.has_open(name) => fails Refusal.order_closed
     :resize(name, count)
-      if was.book.named(name) is some(order) and count < order.good + order.hanging =>
-        fails Refusal.count_too_low(least) and least == order.good + order.hanging
+      if was.book.named(name) is some(order) and count < was.least_count(order) =>
+        fails Refusal.count_too_low(least) and least == was.least_count(order)
     else => succeeds
   }
 
@@ -80,7 +80,7 @@ pub fn carry_out(edit plant: Plant, command: Command) -> Text fails Refusal {
       :order(_) => result == "OK place={line.book.orders.size}\n"
       :move(_, place) => result == "OK place={min(place, line.book.orders.size)}\n"
       :resize(name, count) => line.book.named(name) is some(order)
-        and result == "OK waiting={count - order.good - order.hanging}\n"
+        and result == "OK waiting={max(count - order.good - order.hanging, 0)}\n"
       :cancel(_) => result == "OK dropped={was.book.waiting() - line.book.waiting()}\n"
       :purge => result == "OK purged={was.book.orders.size - line.book.orders.size}\n"
     }

@@ -103,6 +103,13 @@ spec fn is_true_report(chain: Chain, report: Report) -> Bool {
     and report.time == chain.history.count(second => second.moves - hook < 80)
 }
 
+// An order's good panels, and its hanging ones that aren't ruined.
+pub spec fn Line.least_count(self, order: Order) -> Int {
+  order.good + @chain.panels.count(panel => {
+    order.owns(panel.order, panel.hook) and panel.is_sound_at(@chain.moves - panel.hook)
+  })
+}
+
 pub fn Line.new() -> Line { Line {} }
 
 // The chain keeps its place between two hooks, and goes on from there when it's started.

@@ -81,15 +81,20 @@ pub fn Model.move(edit self, name: Str, place: Int) -> Text {
 pub fn Model.resize(edit self, name: Str, count: Int) -> Text {
   id = @find(name) else return "ERR no_such_order\n"
   if @state(id) != "open" { return "ERR order_closed\n" }
-  if count < @made_for(name) { return "ERR count_too_low least={@made_for(name)}\n" }
+  if count < @least_for(name) { return "ERR count_too_low least={@least_for(name)}\n" }
   @orders[id].count = count
   "OK waiting={@waiting_for(id)}\n"
 }
 
-// How many good panels the order of that name would have, if all its hanging ones came off good.
-pub fn Model.made_for(self, name: Str) -> Int {
+// The good panels of the order of that name, and its hanging ones that aren't ruined.
+pub fn Model.least_for(self, name: Str) -> Int {
   id = @find(name) else return 0
-  @orders[id].good_times.size + @hanging_for(id)
+  var least = @orders[id].good_times.size
+  for position, hook in @hooks {
+    if hook is some(panel) and panel.order == id and not is_ruined(panel, position) { least += 1 }
+  }
+
+  least
 }
 
 pub fn Model.cancel(edit self, name: Str) -> Text {
@@ -120,7 +125,7 @@ fn Model.hanging_for(self, id: Int) -> Int {
 
 fn Model.waiting_for(self, id: Int) -> Int {
   if @state(id) != "open" { return 0 }
-  @orders[id].count - @orders[id].good_times.size - @hanging_for(id)
+  max(@orders[id].count - @orders[id].good_times.size - @hanging_for(id), 0)
 }
 
 fn Model.waiting(self) -> Int { @queue.size + @book.sum(id => @waiting_for(id)) }
@@ -310,7 +315,17 @@ fn hanging(panel: ModelPanel, position: Int) -> Text {
   row(panel, "hanging position={position} zone={zone}")
 }
 
-fn report(panel: ModelPanel, time: Int) -> Text {
+fn is_ruined(panel: ModelPanel, position: Int) -> Bool {
+  reasons_for(panel).any(reason => match reason {
+    "dirty" => position >= 9
+    "wet" => position >= 19
+    "blistered" => position >= 32
+    "underbaked" => position >= 72
+    else => true
+  })
+}
+
+fn reasons_for(panel: ModelPanel) -> List<Text> {
   Figures { wash, dryer, booth, flash_off, bake, .. } = figures(panel)
   var reasons = List<Text>()
   if wash < 50 { reasons.push("dirty") }
@@ -321,7 +336,11 @@ fn report(panel: ModelPanel, time: Int) -> Text {
   if flash_off > 900 { reasons.push("dusty") }
   if bake < 90 { reasons.push("underbaked") }
   if bake >= overbaked_at[panel.color] { reasons.push("overbaked") }
+  reasons
+}
 
+fn report(panel: ModelPanel, time: Int) -> Text {
+  reasons = reasons_for(panel)
   state = if reasons.is_empty() { "good" } else { "spoiled reasons={reasons.join(",")}" }
   row(panel, "{state} time={time}")
 }

@@ -64,6 +64,19 @@ pub spec fn Panel.is_good(self) -> Bool {
     and 90 * full_bake <= 100 * @exposure.heat < @color.overbaked_at * full_bake
 }
 
+// Whether a panel that hangs at `position` isn't ruined. It has had too much of nothing, and enough
+// of each zone that it has left. The limits and positions are README.md's.
+pub spec fn Panel.is_sound_at(self, position: Int) -> Bool {
+  @exposure.wash <= 600
+    and @exposure.booth <= 90
+    and @exposure.flash_off <= 900
+    and 100 * @exposure.heat < @color.overbaked_at * full_bake
+    and (position <= 8 or @exposure.wash >= 50)
+    and (position <= 18 or @exposure.dryer >= 80)
+    and (position <= 31 or @exposure.flash_off >= 120)
+    and (position <= 71 or 100 * @exposure.heat >= 90 * full_bake)
+}
+
 // Judges a panel that has come off the line. It's good if this is empty.
 pub fn Panel.defects(self) -> List<Defect> {
   spec is_underbaked = 10 * @exposure.heat < 9 * full_bake

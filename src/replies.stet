@@ -33,7 +33,8 @@ pub spec fn order_row(order: Order) -> [u8] {
   totals = " hanging={order.hanging} good={order.good} spoiled={order.spoiled}"
     + " gap_hooks={order.gap_hooks}"
   match order.state {
-    :open => start + " state=open waiting={terms.count - order.good - order.hanging}" + totals
+    :open =>
+      start + " state=open waiting={max(terms.count - order.good - order.hanging, 0)}" + totals
     :canceled => start + " state=canceled waiting=0" + totals
     :done => {
       time = order.last_good_at

@@ -74,7 +74,7 @@ fn compare_book_step(edit trial: Plant?, edit model: Model, step: BookStep) {
       expect ask(edit trial, "MOVE {name.name} {place}") == model.move(name.name, place)
     :resize(name, count) => compare_resize(edit trial, edit model, name, count)
     :cut(name, margin) =>
-      compare_resize(edit trial, edit model, name, max(model.made_for(name.name) + margin, 1))
+      compare_resize(edit trial, edit model, name, max(model.least_for(name.name) + margin, 1))
     :cancel(name) => expect ask(edit trial, "CANCEL {name.name}") == model.cancel(name.name)
     :purge => expect ask(edit trial, "PURGE") == model.purge()
   }
@@ -176,4 +176,40 @@ test "every reply agrees with the model when there are orders too" (
   }
 
   expect not live.list_orders().contains("state=open")
+}
+
+type Mishap = stop | speed(Speed) | heat(Temperature)
+
+// Two orders take turns to fill the chain, so a mishap finds panels at every position.
+test "after any mishaps, an order can be cut to its unruined panels, and gets just that many" (
+  color: ColorIndex,
+  mishaps: [(Mishap, Seconds); 3],
+) with Shared = plant.new() {
+  set_time_limit(120s)
+  var model = Model.new(), trial: Plant? = none
+  for name in [Name.a, :b] {
+    expect ask(edit trial, "ORDER {name.name} 200 {color_name(color)} 0")
+      == model.order(name.name, 200, color, 0)
+  }
+
+  for place in [2, 1, 2, 1] {
+    expect ask(edit trial, "RUN 300") == model.run(300)
+    compare_book_step(edit trial, edit model, :move(:a, place))
+  }
+
+  for (mishap, seconds) in mishaps {
+    step: Step = match mishap {
+      :stop => :stop
+      :speed(speed) => :speed(speed)
+      :heat(target) => :heat(target)
+    }
+
+    compare_step(edit trial, edit model, step, seconds)
+    compare_step(edit trial, edit model, :start, 1)
+    compare_book_step(edit trial, edit model, :cut(:a, -1))
+  }
+
+  for name in [Name.a, :b] { compare_book_step(edit trial, edit model, :cut(name, 0)) }
+  for step in [Step.speed(4), :heat(180), :finish] { compare_step(edit trial, edit model, step, 1) }
+  expect not model.list_orders().contains("state=open")
 }
