@@ -12,8 +12,8 @@ pub type Book { pub readonly orders: List<Order> = [] }
   claim every j, later in @orders {
     every i in 0..j { @orders[i].terms.name != later.terms.name }
   }
-  // **Counts.** An order never gets more good panels than its count, or has more on their way.
-  claim every order in @orders { order.good + order.hanging <= order.terms.count }
+  // **Counts.** An order never gets more good panels than its count.
+  claim every order in @orders { order.good <= order.terms.count }
   claim every order in @orders {
     order.state is :canceled or (order.state is :done) == (order.good == order.terms.count)
   }
@@ -122,16 +122,17 @@ pub fn Book.move(edit self, name: Str, place: Place) -> Int fails Refusal {
   to + 1
 }
 
-// Gives an open order a new count, and returns how many of its panels now wait.
-pub fn Book.resize(edit self, name: Str, count: OrderCount) -> Int fails Refusal {
+// Gives an open order a new count, and returns how many of its panels now wait. `unruined` is how
+// many of its hanging panels aren't ruined.
+pub fn Book.resize(edit self, name: Str, count: OrderCount, unruined: Size) -> Int fails Refusal {
   claim if succeeds { @has_only_resized_since(old self, name, count) }
 
   index = @index_of(name) else fail Refusal.no_such_order
   edit order = @orders[index]
   if order.state is not :open { fail Refusal.order_closed }
 
-  // A hanging panel can't be taken back, and may yet come off good.
-  least = order.good + order.hanging
+  // A hanging panel can't be taken back, and may yet come off good unless it's ruined.
+  least = order.good + unruined
   if count < least { fail Refusal.count_too_low(least) }
 
   order.terms.count = count
@@ -178,6 +179,10 @@ pub fn Book.count_gap(edit self, index: Size) { @orders[index].gap_hooks += 1 }
 
 // Counts a panel that came off at `time` for its order, if it has one.
 pub fn Book.count_finished(edit self, panel: Panel, time: Size) {
+  proved require every order in @orders {
+    if panel.order == order.terms.name and panel.is_good() { order.good < order.terms.count }
+  }
+
   name = panel.order else return
   index =
     @index_of(name.value) else panic("an order stays in the book while it has a panel hanging")

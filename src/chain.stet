@@ -73,6 +73,13 @@ pub fn Chain.position_of(self, panel: Panel) -> Int { @moves - panel.hook }
 // How many panels have ever been hung.
 pub fn Chain.hung(self) -> Int { @finished + @panels.size }
 
+// How many panels hang for the order of that name, and aren't ruined.
+pub fn Chain.unruined_for(self, name: Str) -> Size {
+  @panels.count(panel => {
+    panel.order is some(own) and own.value == name and not panel.is_ruined_at(@position_of(panel))
+  })
+}
+
 // Whether the hook at the loading station is free, and far enough behind the last panel.
 pub fn Chain.can_hang(self, color: Color) -> Bool {
   // It only says no if some panel really is too close.

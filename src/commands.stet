@@ -1,4 +1,5 @@
 // The requests that change a plant. Each returns its reply.
+import ./line { least_count }
 import ./plant { Plant }
 import ./protocol { Command }
 import ./refusal { Refusal }
@@ -17,8 +18,8 @@ pub fn carry_out(edit plant: Plant, command: Command) -> Text fails Refusal {
       fails Refusal.no_such_order
     :resize(name, _) | :cancel(name) if not was.book.has_open(name) => fails Refusal.order_closed
     :resize(name, count)
-      if was.book.named(name) is some(order) and count < was.least_count(order) =>
-        fails Refusal.count_too_low(least) and least == was.least_count(order)
+      if was.book.named(name) is some(order) and count < least_count(was.chain, order) =>
+        fails Refusal.count_too_low(least) and least == least_count(was.chain, order)
     else => succeeds
   }
 

@@ -74,6 +74,8 @@ pub type Line {
     order.hanging == @chain.panels.count(panel => order.owns(panel.order, panel.hook))
   }
   claim every order in @book.orders { has_true_totals(order, @reported) }
+  // **Counts.** An order never gets more good panels than its count, or has more on their way.
+  claim every order in @book.orders { least_count(@chain, order) <= order.terms.count }
   // Only `fill_hook` hangs a panel or counts a gap, and a gap counts for the order that was next.
   claim every arrival in @arrivals { arrival.hook <= @chain.moves }
   claim @hooks.size == @arrivals.count(arrival => arrival.is_taken)
@@ -104,9 +106,9 @@ spec fn is_true_report(chain: Chain, report: Report) -> Bool {
 }
 
 // An order's good panels, and its hanging ones that aren't ruined.
-pub spec fn Line.least_count(self, order: Order) -> Int {
-  order.good + @chain.panels.count(panel => {
-    order.owns(panel.order, panel.hook) and panel.is_sound_at(@chain.moves - panel.hook)
+pub spec fn least_count(chain: Chain, order: Order) -> Int {
+  order.good + chain.panels.count(panel => {
+    order.owns(panel.order, panel.hook) and panel.is_sound_at(chain.moves - panel.hook)
   })
 }
 
@@ -165,7 +167,15 @@ pub fn Line.move_order(edit self, name: Str, place: Place) -> Int fails Refusal 
 }
 
 pub fn Line.resize_order(edit self, name: Str, count: OrderCount) -> Int fails Refusal {
-  @book.resize(name, count)
+  // **Cuts.** Only an open order's good and unruined panels stand in the way.
+  claim if (old @book).has_open(name) and (old @book).named(name) is some(order) {
+    spec lowest = least_count(@chain, order)
+    if count < lowest { fails Refusal.count_too_low(least) and least == lowest } else { succeeds }
+  } else {
+    fails
+  }
+
+  @book.resize(name, count, @chain.unruined_for(name))
 }
 
 pub fn Line.cancel_order(edit self, name: Str) -> Int fails Refusal { @book.cancel(name) }

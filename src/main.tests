@@ -576,7 +576,7 @@ test "RESIZE judges its arguments first, and then needs an open order" with scen
   })
 }
 
-test "an order can't be cut below its good and hanging panels" with scenarios {
+test "an order can't be cut below its good and unruined panels" with scenarios {
   with_server(() => {
     _ = send("a", "{each("LIVE", "TRIAL")}\nORDER a 100 red 0\nRUN 1350")  // 10 good, 80 hanging
     before = send("a", "ORDERS\nCHAIN")
@@ -597,7 +597,7 @@ test "an order that's cut to its good panels is done, as of the last good one" w
   with_server(() => {
     // A stop spoils the third panel in the booth, and LOAD's panels keep it from being remade.
     _ = send("a", "ORDER a 5 red 1300\nRUN 45\nLOAD 200 red\nRUN 285\nSTOP\nRUN 100\nSTART")
-    expect send("a", "RESIZE a 2") == "ERR count_too_low least=3"
+    expect send("a", "RESIZE a 1") == "ERR count_too_low least=2"
     expect send("a", "RUN 1500").contains(" spoiled=1 ")
     expect send("a", "RESIZE a 2") == "OK waiting=0"
     expect send("a", "ORDERS")

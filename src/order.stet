@@ -32,8 +32,9 @@ pub spec fn Order.owns(self, name: Frozen<OrderName>?, hook: Int) -> Bool {
 }
 
 // How many more panels it wants hung. A spoiled panel is neither good nor hanging, so it's remade.
+// After a cut, ruined panels that still hang can take it past its count.
 pub fn Order.waiting(self) -> Int {
-  if @state is :open { @terms.count - @good - @hanging } else { 0 }
+  if @state is :open { max(@terms.count - @good - @hanging, 0) } else { 0 }
 }
 
 // Counts one of its panels, which came off at `time`.

@@ -1,6 +1,6 @@
 // One panel, from the moment that it's hung: what it goes through, and how it's judged.
 import ./colors { Color }
-import ./layout { Zone }
+import ./layout { Zone, has_left }
 import ./order { OrderName }
 import ./oven { Temperature, full_bake, heat_per_second }
 
@@ -96,4 +96,20 @@ pub fn Panel.defects(self) -> List<Defect> {
   claim result.is_empty() == @is_good()
 
   Defect.all.filter(defect => @has_defect(defect))
+}
+
+// Whether a panel that hangs at `position` already has a defect that it can't lose. Too much of a
+// zone is final at once, and too little only when the panel has left that zone.
+pub fn Panel.is_ruined_at(self, position: Int) -> Bool {
+  claim result == not @is_sound_at(position)
+
+  Defect.all.any(
+    defect => @has_defect(defect) and match defect {
+      :etched | :runs | :dusty | :overbaked => true
+      :dirty => has_left(position, :wash)
+      :wet => has_left(position, :dryer)
+      :blistered => has_left(position, :flash_off)
+      :underbaked => has_left(position, :oven)
+    }
+  )
 }

@@ -35,3 +35,16 @@ test "black stands more heat than white" {
 test "every reason is given, in the order of the line" {
   expect judge(Exposure {}) == [:dirty, :wet, :blistered, :underbaked]
 }
+
+test "too little of a zone only ruins a panel once it has left that zone" {
+  (exposure, last_position) = each(
+    (Exposure { ..normal, wash: 49 }, 8),
+    (Exposure { ..normal, dryer: 79 }, 18),
+    (Exposure { ..normal, flash_off: 119 }, 31),
+    (Exposure { ..normal, heat: 43_199 }, 71),
+  )
+  panel = Panel { number: 1, color: :white, hook: 1, exposure }
+  for position in 0..80 {
+    expect panel.is_ruined_at(position) == (position > last_position)
+  }
+}

@@ -9,7 +9,7 @@ pub type Refusal =
   | book_full                  // The book has no room for another order.
   | no_such_order              // No order in the book has that name.
   | order_closed               // That order is already done or canceled.
-  | count_too_low(least: Int)  // That order already has more good and hanging panels.
+  | count_too_low(least: Int)  // That order already has more good and unruined panels.
 
 pub fn Refusal.reply(self) -> Text {
   match self {

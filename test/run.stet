@@ -80,8 +80,10 @@ fn run_largest_book(port: net.Port, which_line: Str) {
   check(ask(edit caller, "MOVE {names[0]} 250"), "OK place=250")
   check(ask(edit caller, "RUN 86400"), "OK time=293280 good=0 spoiled=14320 left=20000")
   check(ask(edit caller, "FINISH"), "OK time=379680 good=0 spoiled=14400 left=20000")
-  check(ask(edit caller, "RESIZE {names[0]} 79"), "ERR count_too_low least=80")
-  check(ask(edit caller, "RESIZE {names[0]} 80"), "OK waiting=0")
+
+  // At this speed, a panel is ruined as it leaves the washer.
+  check(ask(edit caller, "RESIZE {names[0]} 8"), "ERR count_too_low least=9")
+  check(ask(edit caller, "RESIZE {names[0]} 9"), "OK waiting=0")
   check(ask(edit caller, "RESIZE {names[0]} 20000"), "OK waiting=19920")
 
   terms = "color=red count=20000 due=1000000000"
