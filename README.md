@@ -45,7 +45,7 @@ A request is one line of up to 256 bytes, in either case. The reply is `OK`, wit
 | `LOAD count color` | Queues panels to be hung, and gives the `first` and `last` of their numbers. Up to 20,000 of these can wait. |
 | `ORDER name count color due` | Adds an order for 1 to 20,000 good panels at the end of the book, and gives its `place`. A name is 1 to 20 ASCII letters, digits or hyphens, and is shown in lower case. `due` is a time from 0 to 1,000,000,000, and only affects `late`. The book holds 250 orders. |
 | `MOVE name place` | Puts any order at that place, from 1 to 250, or last if the book is shorter. Gives the `place` that it got. |
-| `RESIZE name count` | Gives an open order a new count, from 1 to 20,000, and gives how many of its panels are now `waiting`. The count is the whole order's, and can't be less than its good and hanging panels. |
+| `RESIZE name count` | Gives an open order a new count, from 1 to 20,000, and gives how many of its panels are now `waiting`. The count is the whole order's, and can't be less than its good panels and its hanging ones that aren't ruined. |
 | `CANCEL name` | Hangs nothing more for an open order, and gives how many waiting panels were `dropped`. Its hanging panels go on and are counted, but it stays canceled. |
 | `PURGE` | Removes every done or canceled order that has nothing hanging, and gives how many were `purged`. |
 | `ORDERS` | Lists the book in sequence. An order's `state` is `open`, `done` or `canceled`. A done one also has `finished`, when its last good panel came off, and `late`, the seconds from `due` to then, or 0. |
@@ -73,10 +73,12 @@ A refused request changes nothing. The errors are `usage …`, `queue_full`, `ch
 | `ERR usage RESIZE <name> <1-20000>` | An argument is bad, missing or extra. |
 | `ERR no_such_order` | No order in the book has that name. |
 | `ERR order_closed` | The order is done or canceled. |
-| `ERR count_too_low least=N` | The order already has N good and hanging panels, and the count is lower. They could all come off good, so the lowest count that it can take now is N. |
+| `ERR count_too_low least=N` | The order's good panels and its hanging ones that aren't ruined come to N, and the count is lower. The lowest count that it can take now is N. |
 | `OK waiting=N` | The order has that count, which may be the one it had, and N of its panels wait. |
 
-An order with nothing hanging that's cut to its good panels is done at once, and can't be raised again. Its `finished` is still when its last good panel came off.
+A hanging panel is *ruined* if it's already etched, runs, dusty or overbaked, or has left a zone as dirty, wet, blistered or underbaked. One that's only bound to be spoiled later isn't. A ruined panel counts as `hanging` until it comes off, and is only then reported and, if the count needs it, remade.
+
+An order is done as soon as it has its count of good panels, even with ruined ones still hanging. Those count as its `spoiled` when they come off. So one that's cut to its good panels is done at once, and can't be raised again. Its `finished` is still when its last good panel came off.
 
 ## The line
 Whenever the chain moves on by a hook, the next panel is hung at position 0, unless that hook has to stay empty. So a new panel always waits for the next move, even if the hook that's there now is empty. It comes off when it reaches position 80.
@@ -91,7 +93,7 @@ Whenever the chain moves on by a hook, the next panel is hung at position 0, unl
 | 32–71 | `oven` | 600 s | `underbaked` under 90%, `overbaked` from its color's limit up |
 | 72–79 | `cooling` | 120 s | |
 
-**Orders.** Panels from `LOAD` go first, belong to no order and aren't remade. When none waits, the next panel is from the first order in the book that has one waiting, and it gets its number as it's hung. This is chosen afresh for each hook. If that color needs the hook left empty, no other panel takes it, and it counts in that order's `gap_hooks` as well as the total. An open order's waiting panels are its count, less its good and hanging ones. So a spoiled panel is wanted again as it comes off, in time for the hook that arrives on that move, and remakes have no limit.
+**Orders.** Panels from `LOAD` go first, belong to no order and aren't remade. When none waits, the next panel is from the first order in the book that has one waiting, and it gets its number as it's hung. This is chosen afresh for each hook. If that color needs the hook left empty, no other panel takes it, and it counts in that order's `gap_hooks` as well as the total. An open order's waiting panels are its count, less its good and hanging ones, but never below 0. So if the count needs it, a spoiled panel is wanted again as it comes off, in time for the hook that arrives on that move, and remakes have no limit.
 
 **Baking.** Ten minutes at 180 °C is a `bake` of 100%. Paint bakes at ¼ of that rate at 140 °C, ½ at 160, twice at 200 and four times at 220, and not at all at 120 or less. Between those points, the rate follows a straight line. The oven moves 1 °C toward its target every 6 seconds, so turning it down can save panels in a stop, but not at once.
 
@@ -117,14 +119,14 @@ These hold for the shared line and for every trial, whatever callers load, order
 - Each panel that comes off has one report, in the order they were numbered and hung, and in the color that it was loaded or ordered in.
 
 **The orders**
-- An order's good and hanging panels together never exceed its count. Unless it's canceled, it's done exactly when it has that many good ones.
+- An order's good panels and its unruined hanging ones together never exceed its count. Unless it's canceled, it's done exactly when it has that many good ones.
 - An order's `hanging`, `good` and `spoiled` count exactly the panels that were hung for it, and none from `LOAD` or from an earlier order of the same name. `finished` is when its last good panel came off, and its `gap_hooks` counts exactly the hooks that stayed empty while it was next.
 - Nothing is hung for a done or canceled order, and it never opens again. An order stays in the book while it has a panel hanging.
 
 **The requests**
 - `LOAD` only adds to the queue, and `SPEED`, `HEAT`, `STOP` and `START` each change only their own control. `RUN` and `FINISH` only let time pass, and `FINISH` ends when the last panel comes off, or after a day. Their replies give the true numbers.
 - `ORDER`, `MOVE`, `RESIZE`, `CANCEL` and `PURGE` do just what the table says to the book, and give the true numbers. They change nothing else, so no hanging panel. `RESIZE` changes one order's count, marks it done if it already has that many good panels, and touches no other order.
-- A refused request changes nothing. With valid arguments, the requests above are refused exactly when the queue or book is full, a name is taken or unknown, `RESIZE` or `CANCEL` names a closed order, a count is below an order's good and hanging panels, or `FINISH` finds the chain stopped.
+- A refused request changes nothing. With valid arguments, the requests above are refused exactly when the queue or book is full, a name is taken or unknown, `RESIZE` or `CANCEL` names a closed order, a count is below an order's good and unruined panels, or `FINISH` finds the chain stopped. `least` is exactly that number.
 - A report never changes, and is kept until there are 20,000 later ones. A run never pushes out its own reports, but on the shared line, another caller's run can do so before you read them.
 - Between requests, a line holds no reports beyond the latest 20,000. What's proved is the size of the table that keeps them. The server's real use of memory is only tested.
 - `PANEL` describes the panel that was asked for, whether it's waiting, hanging or finished. `RESULTS` and `CHAIN` list the right panels, in order. All three give the figures above, and `STATUS` gives the line's settings and its true totals of good and spoiled panels. `ORDERS` lists the whole book in sequence, with each order's figures.
