@@ -6,21 +6,34 @@ import settings
 import server/listener
 
 const sizes: List<Setting> = ["48M", "64M", "128M"]
-const seconds_per_book = (250 + 80) * 15  // for 250 panels to be hung and come off
+const tight_sizes: List<Setting> = ["48M", "60M"]  // the least for four callers, and for five
+const seconds_per_book = (250 + 80) * 15           // for 250 panels to be hung and come off
 
 fn main() {
   for memory in sizes {
     with_full_server(memory, (edit callers) => {
-      callers[0].fill(0)
+      callers[0].fill()
       for edit caller in callers { caller.fill_trial() }
     })
 
     with_full_server(memory, (edit callers) => {
-      callers[0].fill(0)
+      callers[0].fill()
       for edit caller in callers[1..] { caller.fill_trial() }
       callers[0].check("LOAD 20000 red", "OK first=20001 last=40000")
       callers[0].check("RUN 86400", "OK time=482400 good=5680 spoiled=0 left=14320")
     })
+  }
+
+  // Every caller does its worst, with the first on the shared line or in a trial of its own.
+  for memory in tight_sizes {
+    for first_in_trial in 0..=1 {
+      with_full_server(memory, (edit callers) => {
+        callers[0].fill()
+        for edit caller in callers[first_in_trial..] { caller.fill_trial() }
+        for edit caller in callers { caller.fill_book_and_queue() }
+        for edit caller in callers { caller.run_longest_day() }
+      })
+    }
   }
 }
 
@@ -42,7 +55,8 @@ fn with_full_server(memory: Setting, work: fn(edit List<Caller>) fails listener.
   if exec.stop(server, :term, 10s) is not :exited(0) { panic("the server didn't stop cleanly") }
 }
 
-type Caller { socket: net.Conn, connection: listener.Connection }
+// `time` and `panels` are the clock and the last panel's number on its line, once that's filled.
+type Caller { socket: net.Conn, connection: listener.Connection, time: Int = 0, panels: Int = 0 }
 
 // Returns none if the server is full.
 fn join(take socket: net.Conn) -> Caller? {
@@ -58,16 +72,31 @@ fn join(take socket: net.Conn) -> Caller? {
 // The shared line has been filled by now.
 fn Caller.fill_trial(edit self) {
   @check("TRIAL", "OK")
-  @fill(80 * seconds_per_book)
+  @time = 80 * seconds_per_book
+  @panels = 20_000
+  @fill()
 }
 
-// Leaves the caller's line, which is at `time`, with 20,000 reports that name different orders.
-fn Caller.fill(edit self, time: Int) {
+// Leaves the caller's line with 20,000 reports that name different orders.
+fn Caller.fill(edit self) {
   for round in 1..=80 {
     @fill_book(250 * round)
-    @check("FINISH", "OK time={time + round * seconds_per_book} good=250 spoiled=0 left=0")
+    @time += seconds_per_book
+    @panels += 250
+    @check("FINISH", "OK time={@time} good=250 spoiled=0 left=0")
     @check("PURGE", "OK purged=250")
   }
+}
+
+fn Caller.fill_book_and_queue(edit self) {
+  @fill_book(0)
+  @check("LOAD 20000 red", "OK first={@panels + 1} last={@panels + 20_000}")
+}
+
+// A run gathers its reports before it keeps them, and this one has the most.
+fn Caller.run_longest_day(edit self) {
+  @check("SPEED 10", "OK")
+  @check("RUN 86400", "OK time={@time + 86_400} good=0 spoiled=14320 left=5930")
 }
 
 fn Caller.fill_book(edit self, first_name: Int) {
