@@ -14,6 +14,7 @@ None.
 8. Each panel counts once, for the order that it was hung for. A panel from `LOAD` counts for none.
 9. `RESIZE` changes no other order, and a refused one changes nothing.
 10. Between requests, a line holds no reports in memory beyond the latest 20,000.
+11. With 48 MB or more, a caller that the server has taken is never dropped for lack of memory.
 
 ## Other rules
 - The zones' lengths, the colors, the cleaning gaps and the baking curve are made up, and the owner has chosen to keep them.
@@ -32,5 +33,6 @@ None.
 - Each request takes effect whole, and other callers wait for it. The longest run takes about 30 ms, or 40 ms with a full book.
 - An empty request line is an unknown command, so it closes the connection.
 - A caller may send many requests at once, but one that sends megabytes without reading any replies is stalled, and then cut off after a minute.
-- The server takes one caller for each 8 MB of its memory limit, as far as its file descriptors allow, and tells the next `server_full`.
-- Give the server 48 MB or more. With less, a full server can run out of memory and drop a caller, if the shared line and every trial each keep 20,000 reports that all name different orders.
+- The server takes one caller for each 12 MB of its memory limit, as far as its file descriptors allow, and tells the next `server_full`. That's four at 48 MB, five at 64 and ten at 128. One public Internet address can't take every place.
+- A caller keeps its place on a full server, even before its first request. So callers that connect and say nothing can keep others out for ten minutes.
+- Give the server 48 MB or more. With less, a full server may run out of memory and drop a caller.

@@ -141,4 +141,4 @@ These hold for the shared line and for every trial, whatever callers load, order
 - the numbers in the table of colors, and the starting settings
 - the order of a panel's reasons, and the names of the zones
 
-Other tests cover a connection keeping its trial from one request to the next, `COLORS`, bad requests and the wording of errors, the ranges of arguments, the limits on a line's length and on silence, remakes without end, callers that act at once, the largest requests, and a full server.
+Other tests cover a connection keeping its trial from one request to the next, `COLORS`, bad requests and the wording of errors, the ranges of arguments, the limits on a line's length and on silence, remakes without end, callers that act at once, the largest requests, and a full server. That a full server drops no caller for lack of memory is only tested, at four sizes from 48 to 128 MB, with every line as full as it can be.

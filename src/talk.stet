@@ -10,12 +10,21 @@ import ./queries
 
 const max_line_size = 256
 
-pub const options: listener.Options = listener.Options {
+const base_options: listener.Options = listener.Options {
   shutdown_timeout: 4s,
   idle_timeout: 10m,  // A trial ends with its connection, so leave a scheduler time to think.
   files_per_connection: 0,
-  memory_per_connection: 4 << 20,  // for a trial with all of its reports
+  // A line takes about 6 MB when all of its reports name different orders. The listener gives
+  // callers half of the memory, and the runtime stops tasks at three quarters. So from 48 MB up,
+  // there's room for the shared line and a run beside every caller's trial.
+  memory_per_connection: 6 << 20,
+  evict_when_full: :never,  // A caller keeps its place even before its first request.
   limits: tasks.Limits { cpu: :per_slice(10s), memory: 16 << 20 },
+}
+
+// Unless it's given a number, a full listener still lets in a few callers from new addresses.
+pub fn options() -> listener.Options {
+  listener.Options { ..base_options, max_connections: base_options.effective_max_connections() }
 }
 
 pub fn handle_connection(edit connection: listener.Connection) {

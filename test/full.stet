@@ -17,7 +17,7 @@ fn with_server<E>(work: fn(net.Port) fails E) {
   program = Env.get("PROGRAM") else panic("PROGRAM isn't set")
   port = settings.port("PORT") else panic("PORT isn't set")
   command = exec.any_program(program, ["--listen", "127.0.0.1:{port}"])
-  memory = exec.EnvVar { name: "STET_MEMORY", value: "32M" }
+  memory = exec.EnvVar { name: "STET_MEMORY", value: "48M" }
   start = exec.Start { output: :pipe, error: :inherit, settings: [memory] }
   :started(server) = exec.start(command, start) else panic("the server didn't start")
   if Exec.stream(server, :output)?.next() is none { panic("the server didn't start") }
