@@ -32,7 +32,6 @@ None.
 - `bake` is rounded down to a whole percent.
 - Each request takes effect whole, and other callers wait for it. The longest run takes about 30 ms, or 40 ms with a full book.
 - An empty request line is an unknown command, so it closes the connection.
-- A caller may send many requests at once, but one that sends megabytes without reading any replies is stalled, and then cut off after a minute.
 - The server takes one caller for each 12 MB of its memory limit, as far as its file descriptors allow, and tells the next `server_full`. That's four at 48 MB, five at 64 and ten at 128. One public Internet address can't take every place.
 - A caller keeps its place on a full server, even before its first request. So callers that connect and say nothing can keep others out for ten minutes.
 - Give the server 48 MB or more. With less, a full server may run out of memory and drop a caller.

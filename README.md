@@ -66,6 +66,10 @@ A request is one line of up to 256 bytes, in either case. The reply is `OK`, wit
 
 A refused request changes nothing. The errors are `usage …`, `queue_full`, `chain_stopped` (for `FINISH`), `name_taken`, `book_full`, `no_such_order`, `order_closed` (for `RESIZE` and `CANCEL`), `count_too_low least=N`, `no_such_panel` and `forgotten oldest=N`. The server also closes the connection after `unknown_command`, `line_too_long` or `server_full`, and after ten minutes of silence.
 
+**Read the replies as they come.** You may send many requests at once, but:
+- Once unread replies fill the connection's buffers, the server waits for you. If it can send nothing for a minute, it resets the connection with no `ERR` line, and you lose your trial and the remaining requests. What counts is the size of the replies, and a few hundred KB can be enough. A page of `RESULTS` is 25 KB or more, so 20 short requests can do it. Reading only a few KB a second can too, since the buffers empty in large steps.
+- Read every reply before you close. Closing with replies unread or still to come resets the connection, and the server drops the requests that it hasn't reached. The earlier ones stay done, and nothing tells you how many those were. It's safe to close only your sending side, and then read to the end.
+
 **Changing a count.** A resized order keeps its name, color, due time, place and figures so far. From the next hook on, hanging and remakes go by the new count. `RESIZE` gives the first of these replies that applies:
 
 | Reply | When |
