@@ -49,7 +49,7 @@ A request is one line of up to 256 bytes, in either case. The reply is `OK`, wit
 | `CANCEL name` | Hangs nothing more for an open order, and gives how many waiting panels were `dropped`. Its hanging panels go on and are counted, but it stays canceled. |
 | `PURGE` | Removes every done or canceled order that has nothing hanging, and gives how many were `purged`. |
 | `ORDERS` | Lists the book in sequence. An order's `state` is `open`, `done` or `canceled`. A done one also has `finished`, when its last good panel came off, and `late`, the seconds from `due` to then, or 0. |
-| `SPEED n` | Sets the chain to 1 to 10 hooks a minute. It starts at 4. |
+| `SPEED n` | Sets the chain to 1 to 10 hooks a minute. It starts at 4. A steady 7 or more spoils every panel. |
 | `HEAT degrees` | Sets the oven's target to 20 to 220 °C. It starts at 180, already hot. |
 | `STOP`, `START` | Stops and starts the chain. The washer, the booth and the oven stay on. |
 | `RUN seconds` | Lets up to 86,400 seconds pass. Gives the `time`, how many panels came off `good` and `spoiled`, and how many are `left`. |
@@ -96,6 +96,8 @@ Whenever the chain moves on by a hook, the next panel is hung at position 0, unl
 | 20–31 | `flash_off`, where the paint dries | 180 s | `blistered` under 120 s, `dusty` over 900 s |
 | 32–71 | `oven` | 600 s | `underbaked` under 90%, `overbaked` from its color's limit up |
 | 72–79 | `cooling` | 120 s | |
+
+**A steady speed of 7 to 10 makes no good panel, at any heat.** Each one passes through `flash_off` in under 120 s, and is `blistered`. So an order is remade without end, and `FINISH` gives up after a day with panels still `left`. Speeds 1 to 6 each have a range of heat that works.
 
 **Orders.** Panels from `LOAD` go first, belong to no order and aren't remade. When none waits, the next panel is from the first order in the book that has one waiting, and it gets its number as it's hung. This is chosen afresh for each hook. If that color needs the hook left empty, no other panel takes it, and it counts in that order's `gap_hooks` as well as the total. An open order's waiting panels are its count, less its good and hanging ones, but never below 0. So if the count needs it, a spoiled panel is wanted again as it comes off, in time for the hook that arrives on that move, and remakes have no limit.
 

@@ -86,6 +86,23 @@ test "a faster chain needs a hotter oven" {
   expect line.run(3600)[0].panel.defects() == defects
 }
 
+test "some heat makes a good panel at a steady speed of 1 to 6, and none does at 7 to 10" {
+  speed = each(1..=10)
+  var heats_that_work = 0
+  for target in 120..=220 by 5 {
+    var line = Line.new()
+    line.set_speed(speed)
+    line.set_heat(target)
+    _ = line.run(600)
+    _ = line.load(1, :white)
+    defects = line.finish()[0].panel.defects()
+    expect defects.has(:blistered) == (speed >= 7)
+    if defects.is_empty() { heats_that_work += 1 }
+  }
+
+  expect (heats_that_work > 0) == (speed <= 6)
+}
+
 test "a chain that stops between two hooks goes on from there" {
   var line = Line.new()
   _ = line.run(14)
