@@ -87,6 +87,11 @@ pub fn carry_out(edit plant: Plant, command: Command) -> Text fails Refusal {
     }
   }
 
+  // Names are unique, so the order that a name finds is the one that's open.
+  prove if command is :resize(name, _) and was.book.named(name) is some(order) {
+    was.book.has(name) and was.book.has_open(name) == (order.state is :open)
+  }
+
   match command {
     :load(count, color) => {
       first = plant.load(count, color)
@@ -100,7 +105,11 @@ pub fn carry_out(edit plant: Plant, command: Command) -> Text fails Refusal {
     :finish => return describe_run(plant.finish(), plant)
     :order(terms) => return "OK place={plant.add_order(terms)}\n"
     :move(name, place) => return "OK place={plant.move_order(name, place)}\n"
-    :resize(name, count) => return "OK waiting={plant.resize_order(name, count)}\n"
+    :resize(name, count) => {
+      waiting = plant.resize_order(name, count)
+      prove plant.line.book.has_only_resized_since(was.book, name, count)
+      return "OK waiting={waiting}\n"
+    }
     :cancel(name) => return "OK dropped={plant.cancel_order(name)}\n"
     :purge => return "OK purged={plant.purge_orders()}\n"
   }
