@@ -143,6 +143,7 @@ pub fn Book.resize(edit self, name: Str, count: OrderCount, unruined: Size) -> I
 // Hangs nothing more for an open order, and returns how many of its panels were waiting.
 pub fn Book.cancel(edit self, name: Str) -> Int fails Refusal {
   claim if succeeds { @has_only_canceled_since(old self, name) }
+  claim if succeeds { result == (old self).waiting() - @waiting() }
 
   index = @index_of(name) else fail Refusal.no_such_order
   if @orders[index].state is not :open { fail Refusal.order_closed }
