@@ -107,6 +107,8 @@ pub fn carry_out(edit plant: Plant, command: Command) -> Text fails Refusal {
     :move(name, place) => return "OK place={plant.move_order(name, place)}\n"
     :resize(name, count) => {
       waiting = plant.resize_order(name, count)
+
+      // Without this step, the claim about the book takes a long search.
       prove plant.line.book.has_only_resized_since(was.book, name, count)
       return "OK waiting={waiting}\n"
     }
