@@ -4,7 +4,7 @@ A TCP server that plays a paint line, so that scheduling software can feel the c
     stet build
     tmp/main --listen 127.0.0.1:7070
 
-All callers share one line, which is kept in memory. There's no sign-in, so only listen where you trust the callers.
+Every connection starts on one shared line. That's kept in memory, so a restart begins with an empty line and an empty book. There's no sign-in, so only listen where you trust the callers.
 
 ## Try it
 In another terminal, with bash, paint the same forty panels in two orders:
@@ -42,7 +42,7 @@ A request is one line of up to 256 bytes, in either case. The reply is `OK`, wit
 
 | Request | What it does |
 |-|-|
-| `LOAD count color` | Queues panels to be hung, and gives the `first` and `last` of their numbers. Up to 20,000 of these can wait. |
+| `LOAD count color` | Queues panels to be hung, and gives the `first` and `last` of their numbers. Up to 20,000 of these can wait, and they can't be canceled or moved up the queue. |
 | `ORDER name count color due` | Adds an order for 1 to 20,000 good panels at the end of the book, and gives its `place`. A name is 1 to 20 ASCII letters, digits or hyphens, and is shown in lower case. `due` is a time from 0 to 1,000,000,000, and only affects `late`. The book holds 250 orders. |
 | `MOVE name place` | Puts any order at that place, from 1 to 250, or last if the book is shorter. Gives the `place` that it got. |
 | `RESIZE name count` | Gives an open order a new count, from 1 to 20,000, and gives how many of its panels are now `waiting`. The count is the whole order's, and can't be less than its good panels and its hanging ones that aren't ruined. |
@@ -85,6 +85,8 @@ A hanging panel is *ruined* if it's already etched, runs, dusty or overbaked, or
 An order is done as soon as it has its count of good panels, even with ruined ones still hanging. Those count as its `spoiled` when they come off. So one that's cut to its good panels is done at once, and can't be raised again. Its `finished` is still when its last good panel came off.
 
 ## The line
+The zones' lengths, the colors, the cleaning gaps and the baking curve are made up, and aren't those of a real factory.
+
 Whenever the chain moves on by a hook, the next panel is hung at position 0, unless that hook has to stay empty. So a new panel always waits for the next move, even if the hook that's there now is empty. It comes off when it reaches position 80.
 
 | Positions | Zone | At speed 4 | The panel is spoiled as |
