@@ -65,13 +65,6 @@ test "an order can't be cut below its good and unruined panels" with scenarios {
   })
 }
 
-test "every hanging panel stands in the way of a cut while none is ruined" with scenarios {
-  with_server(() => {
-    _ = ask("ORDER doors 100 white 2400\nRUN 900")
-    expect ask("RESIZE doors 50") == "ERR count_too_low least=60"
-  })
-}
-
 test "an order that's cut to its good panels is done, as of the last good one" with scenarios {
   with_server(() => {
     // A stop spoils the third panel in the booth, and LOAD's panels keep it from being remade.
@@ -88,7 +81,10 @@ test "an order that's cut to its good panels is done, as of the last good one" w
 
 test "an order can be cut at once when a stop has ruined its panels" with scenarios {
   with_server(() => {
-    _ = ask("{each("LIVE", "TRIAL")}\nORDER doors 100 white 2400\nRUN 900\nSTOP\nRUN 2000")
+    _ = ask("{each("LIVE", "TRIAL")}\nORDER doors 100 white 2400\nRUN 900")
+    expect ask("RESIZE doors 50") == "ERR count_too_low least=60"
+
+    _ = ask("STOP\nRUN 2000")
     expect ask("RESIZE doors 10") == "ERR count_too_low least=11"
     expect ask("RESIZE doors 50") == "OK waiting=0"
     expect ask("STATUS").contains(" waiting=0 hanging=60 ")
