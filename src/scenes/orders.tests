@@ -146,3 +146,33 @@ test "a done order can't be canceled, and a purge keeps the open ones in sequenc
     expect ask("ORDERS").lines().map(row => row.cut(' ').0) == ["OK", "order=c", "order=a"]
   })
 }
+
+test "a gap counts for an order that's then canceled, and stays in the line's total"
+    with scenarios {
+  with_server(() => {
+    _ = ask("ORDER a 1 black 0\nORDER b 1 white 0\nORDER c 1 black 0\nRUN 90")
+    expect ask("CANCEL b") == "OK dropped=1"
+    expect ask("ORDERS").lines()[2]
+      == "order=b color=white count=1 due=0 state=canceled waiting=0 hanging=0 good=0 spoiled=0 gap_hooks=5"
+    expect ask("PURGE") == "OK purged=1"
+    expect ask("FINISH") == "OK time=1305 good=2 spoiled=0 left=0"
+    expect ask("ORDERS") == """
+      OK lines=2
+      order=a color=black count=1 due=0 state=done waiting=0 hanging=0 good=1 spoiled=0 gap_hooks=0 finished=1215 late=1215
+      order=c color=black count=1 due=0 state=done waiting=0 hanging=0 good=1 spoiled=0 gap_hooks=0 finished=1305 late=1305
+      """
+    expect ask("STATUS").contains(" gap_hooks=5 ")
+  })
+}
+
+test "a name that's used again starts from nothing, and the earlier panels keep it" with scenarios {
+  with_server(() => {
+    _ = ask("ORDER a 2 black 0\nFINISH\nPURGE\nORDER a 1 white 3000\nFINISH")
+    expect ask("ORDERS")
+      == "OK lines=1\norder=a color=white count=1 due=3000 state=done waiting=0 hanging=0 good=1 spoiled=0 gap_hooks=0 finished=2445 late=0"
+    for (number, color) in [(2, "black"), (3, "white")] {
+      reply = ask("PANEL {number}")
+      expect reply.starts_with("OK panel={number} color={color} ") and reply.ends_with(" order=a")
+    }
+  })
+}

@@ -62,12 +62,39 @@ test "RESULTS comes a page at a time" with scenarios {
   })
 }
 
+test "a change of speed between two hooks keeps the distance that's been covered" with scenarios {
+  with_server(() => {
+    _ = ask("LOAD 1 red\nRUN 10\nSPEED 1\nRUN 19")
+    expect ask("PANEL 1") == "OK panel=1 color=red state=waiting ahead=0"
+    _ = ask("RUN 1")
+    expect ask("PANEL 1").contains(" state=hanging position=0 zone=loading ")
+  })
+}
+
+test "a stop doesn't clean the booth" with scenarios {
+  with_server(() => {
+    _ = ask("LOAD 1 black\nLOAD 1 white\nRUN 15\nSTOP\nRUN 86400\nSTART")
+    expect ask("FINISH") == "OK time=87795 good=2 spoiled=0 left=0"
+    expect ask("STATUS").contains(" gap_hooks=11 ")
+  })
+}
+
 test "the oven follows its target slowly, even while the chain is stopped" with scenarios {
   with_server(() => {
     expect ask("SPEED 6\nHEAT 150\nSTOP") == "OK\nOK\nOK"
     _ = ask("LOAD 1 red\nRUN 60")
     expect ask("STATUS")
       == "OK line=live time=60 chain=stopped speed=6 heat=150 temperature=170 booth=clean waiting=1 hanging=0 gap_hooks=0 good=0 spoiled=0"
+  })
+}
+
+test "the oven steps by the line's clock, whenever its target was set" with scenarios {
+  with_server(() => {
+    _ = ask("RUN 5\nHEAT 200")
+    for (seconds, temperature) in [(1, 181), (5, 181), (1, 182)] {
+      _ = ask("RUN {seconds}")
+      expect ask("STATUS").contains(" temperature={temperature} ")
+    }
   })
 }
 

@@ -79,6 +79,16 @@ test "an order that's cut to its good panels is done, as of the last good one" w
   })
 }
 
+test "an overdue order that's cut can turn out to have been on time" with scenarios {
+  with_server(() => {
+    _ = ask("ORDER a 2 red 1300\nRUN 15\nLOAD 200 red\nRUN 2000")
+    expect ask("RESIZE a 1") == "OK waiting=0"
+    expect ask("ORDERS").ends_with(
+      " state=done waiting=0 hanging=0 good=1 spoiled=0 gap_hooks=0 finished=1215 late=0"
+    )
+  })
+}
+
 test "an order can be cut at once when a stop has ruined its panels" with scenarios {
   with_server(() => {
     _ = ask("{each("LIVE", "TRIAL")}\nORDER doors 100 white 2400\nRUN 900")
@@ -101,6 +111,16 @@ test "a cut is taken from the second that ruins a panel" with scenarios {
     expect ask("RESIZE a 1") == "ERR count_too_low least=2"
     _ = ask("RUN 1")
     expect ask("RESIZE a 1") == "OK waiting=0"
+  })
+}
+
+test "one stop can ruin white panels in the oven, and not black ones" with scenarios {
+  with_server(() => {
+    _ = ask("ORDER w 2 white 0\nORDER k 2 black 0\nRUN 900\nSTOP\nRUN 600")
+    expect ask("CHAIN").words().filter(field => field.starts_with("bake="))
+      == ["bake=167", "bake=165", "bake=155", "bake=152"]
+    expect ask("RESIZE w 1") == "OK waiting=0"
+    expect ask("RESIZE k 1") == "ERR count_too_low least=2"
   })
 }
 
@@ -137,5 +157,19 @@ test "an order that's cut to its good panels is done at once, though a ruined on
     expect ask("RESIZE a 1") == "OK waiting=0"
     expect ask("ORDERS")
       == "OK lines=1\norder=a color=red count=1 due=0 state=done waiting=0 hanging=1 good=1 spoiled=0 gap_hooks=0 finished=1215 late=1215"
+  })
+}
+
+test "an order can be raised again while its ruined panels go on round the line" with scenarios {
+  with_server(() => {
+    _ = ask("ORDER a 12 red 0\nRUN 195\nSTOP\nRUN 700")
+    expect ask("RESIZE a 4") == "OK waiting=0"
+    expect ask("RESIZE a 13") == "OK waiting=1"
+    expect ask("RESIZE a 6") == "OK waiting=0"
+    expect ask("START\nFINISH") == "OK\nOK time=3280 good=6 spoiled=8 left=0"
+
+    // It was ruined in the washer, but was still sprayed and baked.
+    expect ask("PANEL 5")
+      == "OK panel=5 color=red state=spoiled reasons=etched time=1975 wash=820 dryer=150 booth=15 flash_off=180 oven=600 bake=100 order=a"
   })
 }
