@@ -7,27 +7,23 @@ type Batch = Int where 1 <= it <= 12
 type Seconds = Int where 1 <= it <= 1000
 type CallerIndex = Int where 0 <= it < 2
 
-type Step =
-  | load(Batch, ColorIndex)
-  | speed(Speed)
-  | heat(Temperature)
-  | stop
-  | start
-  | run
-  | finish
-  | trial
-  | live
-
-// Time passes after every step, so that most steps find panels on the chain.
-type Steps = List<(CallerIndex, Step, Seconds)> where it.size <= 12
-
 // With so few names, requests often name the same order, or one that has been purged.
 type Name = a | b | c | d
 type Place = Int where 1 <= it <= 5
 type Due = Int where 0 <= it <= 5000
 type Margin = Int where -1 <= it <= 1
 
-type BookStep =
+// One request.
+type Step =
+  | load(Batch, ColorIndex)
+  | speed(Speed)
+  | heat(Temperature)
+  | stop
+  | start
+  | run(Seconds)
+  | finish
+  | trial
+  | live
   | order(Name, Batch, ColorIndex, Due)
   | move(Name, Place)
   | resize(Name, Batch)
@@ -35,10 +31,53 @@ type BookStep =
   | cancel(Name)
   | purge
 
-type OrderSteps = List<(CallerIndex, BookStep, Step, Seconds)> where it.size <= 12
+fn Step.is_about_orders(self) -> Bool {
+  self is :order(_, _, _, _) | :move(_, _) | :resize(_, _) | :cut(_, _) | :cancel(_) | :purge
+}
 
-// A connection's trial, if it has one, and the model of that trial.
-type Caller { trial: Plant? = none, model: Model? = none }
+// Each test chooses which steps to generate.
+type LineStep = Step where not it.is_about_orders()
+type BookStep = Step where it.is_about_orders()
+type Mishap = Step where it is :stop | :speed(_) | :heat(_)
+
+// Time passes in every turn, so that most steps find panels on the chain.
+type Turns = List<(CallerIndex, LineStep, Seconds)> where it.size <= 12
+type TurnsWithOrders = List<(CallerIndex, BookStep, LineStep, Seconds)> where it.size <= 12
+
+// Takes a step in the model. Returns its request, and the reply that the model expects.
+fn exchange(edit model: Model, step: Step) -> (Text, Text) {
+  match step {
+    :load(count, color) => ("LOAD {count} {color_name(color)}", model.load(count, color))
+    :speed(speed) => {
+      model.speed = speed
+      ("SPEED {speed}", "OK\n")
+    }
+    :heat(target) => {
+      model.target = target
+      ("HEAT {target}", "OK\n")
+    }
+    :stop | :start => {
+      model.is_stopped = step is :stop
+      (if step is :stop { "STOP" } else { "START" }, "OK\n")
+    }
+    :run(seconds) => ("RUN {seconds}", model.run(seconds))
+    :finish => ("FINISH", model.finish())
+    :trial => ("TRIAL", "OK\n")
+    :live => ("LIVE", "OK\n")
+    :order(name, count, color, due) => (
+      "ORDER {name.name} {count} {color_name(color)} {due}",
+      model.order(name.name, count, color, due),
+    )
+    :move(name, place) => ("MOVE {name.name} {place}", model.move(name.name, place))
+    :resize(name, count) => ("RESIZE {name.name} {count}", model.resize(name.name, count))
+    :cut(name, margin) => {
+      count = max(model.least_for(name.name) + margin, 1)
+      ("RESIZE {name.name} {count}", model.resize(name.name, count))
+    }
+    :cancel(name) => ("CANCEL {name.name}", model.cancel(name.name))
+    :purge => ("PURGE", model.purge())
+  }
+}
 
 fn ask(edit trial: Plant?, request: Str) -> Text {
   respond(edit trial, protocol.parse(request) catch _ { panic("bad request") }) catch refusal {
@@ -46,79 +85,12 @@ fn ask(edit trial: Plant?, request: Str) -> Text {
   }
 }
 
-fn Caller.take_step(edit self, edit live: Model, step: Step, seconds: Int) {
-  if step is :trial { @model = live.for_trial() }
-  if step is :live { @model = none }
-  if edit @model is some(own) {
-    compare_step(edit @trial, edit own, step, seconds)
-  } else {
-    compare_step(edit @trial, edit live, step, seconds)
-  }
-}
+// Compares a step's reply, and then every view of the line. That includes each panel, whatever its
+// state, and one that has no number yet.
+fn compare(edit trial: Plant?, edit model: Model, step: Step) {
+  (request, reply) = exchange(edit model, step)
+  expect ask(edit trial, request) == reply
 
-fn Caller.take_book_step(edit self, edit live: Model, step: BookStep) {
-  if edit @model is some(own) {
-    compare_book_step(edit @trial, edit own, step)
-  } else {
-    compare_book_step(edit @trial, edit live, step)
-  }
-}
-
-fn compare_book_step(edit trial: Plant?, edit model: Model, step: BookStep) {
-  match step {
-    :order(name, count, color, due) => expect ask(
-      edit trial,
-      "ORDER {name.name} {count} {color_name(color)} {due}",
-    ) == model.order(name.name, count, color, due)
-    :move(name, place) =>
-      expect ask(edit trial, "MOVE {name.name} {place}") == model.move(name.name, place)
-    :resize(name, count) => compare_resize(edit trial, edit model, name, count)
-    :cut(name, margin) =>
-      compare_resize(edit trial, edit model, name, max(model.least_for(name.name) + margin, 1))
-    :cancel(name) => expect ask(edit trial, "CANCEL {name.name}") == model.cancel(name.name)
-    :purge => expect ask(edit trial, "PURGE") == model.purge()
-  }
-}
-
-fn compare_resize(edit trial: Plant?, edit model: Model, name: Name, count: Int) {
-  expect ask(edit trial, "RESIZE {name.name} {count}") == model.resize(name.name, count)
-}
-
-// At settings that spoil every panel, FINISH would remake them for a whole day, which is too slow
-// here. So this goes back to good ones first. main.tests has the remakes without end.
-fn Caller.finish_orders(edit self, edit live: Model) {
-  for step in [Step.speed(4), :heat(180), :finish] { @take_step(edit live, step, 1) }
-}
-
-fn compare_step(edit trial: Plant?, edit model: Model, step: Step, seconds: Int) {
-  match step {
-    :load(count, color) =>
-      expect ask(edit trial, "LOAD {count} {color_name(color)}") == model.load(count, color)
-    :speed(speed) => {
-      expect ask(edit trial, "SPEED {speed}") == "OK\n"
-      model.speed = speed
-    }
-    :heat(target) => {
-      expect ask(edit trial, "HEAT {target}") == "OK\n"
-      model.target = target
-    }
-    :stop | :start => {
-      expect ask(edit trial, if step is :stop { "STOP" } else { "START" }) == "OK\n"
-      model.is_stopped = step is :stop
-    }
-    :run => {}
-    :finish => expect ask(edit trial, "FINISH") == model.finish()
-    :trial => expect ask(edit trial, "TRIAL") == "OK\n"
-    :live => expect ask(edit trial, "LIVE") == "OK\n"
-  }
-
-  compare_views(edit trial, model)
-  expect ask(edit trial, "RUN {seconds}") == model.run(seconds)
-  compare_views(edit trial, model)
-}
-
-// Asks about every panel, whatever its state, and about one that hasn't been loaded.
-fn compare_views(edit trial: Plant?, model: Model) {
   expect ask(edit trial, "STATUS") == model.status()
   expect ask(edit trial, "CHAIN") == model.chain()
   expect ask(edit trial, "ORDERS") == model.list_orders()
@@ -131,54 +103,60 @@ fn compare_views(edit trial: Plant?, model: Model) {
   }
 }
 
-test "every reply agrees with a plain model" (first: ColorIndex, steps: Steps)
+fn has_open_order(model: Model) -> Bool { model.list_orders().contains("state=open") }
+
+// A connection's trial, if it has one, and the model of that trial.
+type Caller { trial: Plant? = none, model: Model? = none }
+
+fn Caller.play(edit self, edit live: Model, steps: [Step]) {
+  for step in steps {
+    if step is :trial { @model = live.for_trial() }
+    if step is :live { @model = none }
+    edit model = if edit @model is some(own) { own } else { live }
+
+    // At settings that spoil every panel, FINISH would remake an order for a whole day, which is
+    // too slow here. So it goes back to good ones first. scenes/orders.tests has remakes without
+    // end.
+    if step is :finish and has_open_order(model) {
+      for setting in [Step.speed(4), :heat(180)] { compare(edit @trial, edit model, setting) }
+    }
+
+    compare(edit @trial, edit model, step)
+  }
+}
+
+// Runs out the caller's trial, if it has one, and then the shared line, which that must have left
+// alone.
+fn Caller.run_out(edit self, edit live: Model) {
+  @play(edit live, [:start, :finish, :run(1), :live, :start, :finish, :run(1)])
+  expect live.status().contains("waiting=0 hanging=0") and not has_open_order(live)
+}
+
+test "every reply agrees with a plain model" (first: ColorIndex, turns: Turns)
     with Shared = plant.new() {
   set_time_limit(120s)
   var live = Model.new(), callers = [Caller {}, Caller {}]
-  callers[0].take_step(edit live, :load(12, first), 1)
-  for (who, step, seconds) in steps { callers[who].take_step(edit live, step, seconds) }
-
-  // Run out any trials, and then the shared line, which they must have left alone.
-  for edit caller in callers {
-    for step in [Step.start, :finish, :live] { caller.take_step(edit live, step, 1) }
-  }
-
-  for step in [Step.start, :finish] { callers[0].take_step(edit live, step, 1) }
-  expect live.status().contains("waiting=0 hanging=0")
+  callers[0].play(edit live, [:load(12, first), :run(1)])
+  for (who, step, seconds) in turns { callers[who].play(edit live, [step, :run(seconds)]) }
+  for edit caller in callers { caller.run_out(edit live) }
 }
 
 test "every reply agrees with the model when there are orders too" (
   colors: [ColorIndex; 3],
-  steps: OrderSteps,
+  turns: TurnsWithOrders,
 ) with Shared = plant.new() {
   set_time_limit(120s)
   var live = Model.new(), callers = [Caller {}, Caller {}]
   for i, name in [Name.a, :b, :c] {
-    callers[0].take_book_step(edit live, :order(name, 2 + 5 * i, colors[i], 1500))
+    callers[0].play(edit live, [:order(name, 2 + 5 * i, colors[i], 1500)])
   }
 
-  for (who, book_step, step, seconds) in steps {
-    edit caller = callers[who]
-    caller.take_book_step(edit live, book_step)
-    if step is :finish {
-      caller.finish_orders(edit live)
-    } else {
-      caller.take_step(edit live, step, seconds)
-    }
+  for (who, book_step, line_step, seconds) in turns {
+    callers[who].play(edit live, [book_step, line_step, :run(seconds)])
   }
 
-  // Each caller runs out its trial, if it has one, and then the shared line.
-  for edit caller in callers {
-    for step in [Step.start, :live, :start] {
-      caller.take_step(edit live, step, 1)
-      if step is :start { caller.finish_orders(edit live) }
-    }
-  }
-
-  expect not live.list_orders().contains("state=open")
+  for edit caller in callers { caller.run_out(edit live) }
 }
-
-type Mishap = stop | speed(Speed) | heat(Temperature)
 
 // Two orders take turns to fill the chain, so a mishap finds panels at every position.
 test "after any mishaps, an order can be cut to its unruined panels, and gets just that many" (
@@ -186,30 +164,17 @@ test "after any mishaps, an order can be cut to its unruined panels, and gets ju
   mishaps: [(Mishap, Seconds); 3],
 ) with Shared = plant.new() {
   set_time_limit(120s)
-  var model = Model.new(), trial: Plant? = none
+  var live = Model.new(), caller = Caller {}
   for name in [Name.a, :b] {
-    expect ask(edit trial, "ORDER {name.name} 200 {color_name(color)} 0")
-      == model.order(name.name, 200, color, 0)
+    expect ask(edit caller.trial, "ORDER {name.name} 200 {color_name(color)} 0")
+      == live.order(name.name, 200, color, 0)
   }
 
-  for place in [2, 1, 2, 1] {
-    expect ask(edit trial, "RUN 300") == model.run(300)
-    compare_book_step(edit trial, edit model, :move(:a, place))
-  }
-
+  for place in [2, 1, 2, 1] { caller.play(edit live, [:run(300), :move(:a, place)]) }
   for (mishap, seconds) in mishaps {
-    step: Step = match mishap {
-      :stop => :stop
-      :speed(speed) => :speed(speed)
-      :heat(target) => :heat(target)
-    }
-
-    compare_step(edit trial, edit model, step, seconds)
-    compare_step(edit trial, edit model, :start, 1)
-    compare_book_step(edit trial, edit model, :cut(:a, -1))
+    caller.play(edit live, [mishap, :run(seconds), :start, :run(1), :cut(:a, -1)])
   }
 
-  for name in [Name.a, :b] { compare_book_step(edit trial, edit model, :cut(name, 0)) }
-  for step in [Step.speed(4), :heat(180), :finish] { compare_step(edit trial, edit model, step, 1) }
-  expect not model.list_orders().contains("state=open")
+  caller.play(edit live, [:cut(:a, 0), :cut(:b, 0)])
+  caller.run_out(edit live)
 }
