@@ -122,9 +122,9 @@ pub fn Book.move(edit self, name: Str, place: Place) -> Int fails Refusal {
   to + 1
 }
 
-// Gives an open order a new count, and returns how many of its panels now wait. `unruined` is how
-// many of its hanging panels aren't ruined.
-pub fn Book.resize(edit self, name: Str, count: OrderCount, unruined: Size) -> Int fails Refusal {
+// Gives an open order a new count, and returns how many of its panels now wait. `ruined` is how
+// many of its hanging panels are ruined.
+pub fn Book.resize(edit self, name: Str, count: OrderCount, ruined: Size) -> Int fails Refusal {
   claim if succeeds { @has_only_resized_since(old self, name, count) }
 
   index = @index_of(name) else fail Refusal.no_such_order
@@ -132,7 +132,7 @@ pub fn Book.resize(edit self, name: Str, count: OrderCount, unruined: Size) -> I
   if order.state is not :open { fail Refusal.order_closed }
 
   // A hanging panel can't be taken back, and may yet come off good unless it's ruined.
-  least = order.good + unruined
+  least = order.good + order.hanging - ruined
   if count < least { fail Refusal.count_too_low(least) }
 
   order.terms.count = count

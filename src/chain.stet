@@ -73,10 +73,10 @@ pub fn Chain.position_of(self, panel: Panel) -> Int { @moves - panel.hook }
 // How many panels have ever been hung.
 pub fn Chain.hung(self) -> Int { @finished + @panels.size }
 
-// How many panels hang for the order of that name, and aren't ruined.
-pub fn Chain.unruined_for(self, name: Str) -> Size {
+// How many ruined panels hang for the order of that name.
+pub fn Chain.ruined_for(self, name: Str) -> Size {
   @panels.count(panel => {
-    panel.order is some(own) and own.value == name and not panel.is_ruined_at(@position_of(panel))
+    panel.order is some(own) and own.value == name and panel.is_ruined_at(@position_of(panel))
   })
 }
 

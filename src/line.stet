@@ -108,7 +108,7 @@ spec fn is_true_report(chain: Chain, report: Report) -> Bool {
 // An order's good panels, and its hanging ones that aren't ruined.
 pub spec fn least_count(chain: Chain, order: Order) -> Int {
   order.good + chain.panels.count(panel => {
-    order.owns(panel.order, panel.hook) and panel.is_sound_at(chain.moves - panel.hook)
+    order.owns(panel.order, panel.hook) and not panel.counts_as_ruined_at(chain.moves - panel.hook)
   })
 }
 
@@ -175,7 +175,7 @@ pub fn Line.resize_order(edit self, name: Str, count: OrderCount) -> Int fails R
     fails
   }
 
-  @book.resize(name, count, @chain.unruined_for(name))
+  @book.resize(name, count, @chain.ruined_for(name))
 }
 
 pub fn Line.cancel_order(edit self, name: Str) -> Int fails Refusal { @book.cancel(name) }

@@ -64,17 +64,18 @@ pub spec fn Panel.is_good(self) -> Bool {
     and 90 * full_bake <= 100 * @exposure.heat < @color.overbaked_at * full_bake
 }
 
-// Whether a panel that hangs at `position` isn't ruined. It has had too much of nothing, and enough
-// of each zone that it has left. The limits and positions are README.md's.
-pub spec fn Panel.is_sound_at(self, position: Int) -> Bool {
-  @exposure.wash <= 600
-    and @exposure.booth <= 90
-    and @exposure.flash_off <= 900
-    and 100 * @exposure.heat < @color.overbaked_at * full_bake
-    and (position <= 8 or @exposure.wash >= 50)
-    and (position <= 18 or @exposure.dryer >= 80)
-    and (position <= 31 or @exposure.flash_off >= 120)
-    and (position <= 71 or 100 * @exposure.heat >= 90 * full_bake)
+// What README.md means by "ruined": a panel that hangs at `position` has had too much of some zone,
+// or too little of one that it has left. The numbers are written out again, so that a slip in
+// `is_ruined_at` is caught.
+pub spec fn Panel.counts_as_ruined_at(self, position: Int) -> Bool {
+  @exposure.wash > 600
+    or @exposure.booth > 90
+    or @exposure.flash_off > 900
+    or 100 * @exposure.heat >= @color.overbaked_at * full_bake
+    or (position > 8 and @exposure.wash < 50)
+    or (position > 18 and @exposure.dryer < 80)
+    or (position > 31 and @exposure.flash_off < 120)
+    or (position > 71 and 100 * @exposure.heat < 90 * full_bake)
 }
 
 // Judges a panel that has come off the line. It's good if this is empty.
@@ -101,7 +102,7 @@ pub fn Panel.defects(self) -> List<Defect> {
 // Whether a panel that hangs at `position` already has a defect that it can't lose. Too much of a
 // zone is final at once, and too little only when the panel has left that zone.
 pub fn Panel.is_ruined_at(self, position: Int) -> Bool {
-  claim result == not @is_sound_at(position)
+  claim result == @counts_as_ruined_at(position)
 
   Defect.all.any(
     defect => @has_defect(defect) and match defect {

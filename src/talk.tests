@@ -114,9 +114,8 @@ fn Caller.play(edit self, edit live: Model, steps: [Step]) {
     if step is :live { @model = none }
     edit model = if edit @model is some(own) { own } else { live }
 
-    // At settings that spoil every panel, FINISH would remake an order for a whole day, which is
-    // too slow here. So it goes back to good ones first. scenes/orders.tests has remakes without
-    // end.
+    // At settings that spoil every panel, FINISH would remake an order for a whole day. That's too
+    // slow here, so it's left to scenes/orders.tests, and this goes back to good settings first.
     if step is :finish and has_open_order(model) {
       for setting in [Step.speed(4), :heat(180)] { compare(edit @trial, edit model, setting) }
     }
