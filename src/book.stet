@@ -8,6 +8,7 @@ const max_orders = 250
 pub type Place = Int where 1 <= it <= max_orders
 
 pub type Book { pub readonly orders: List<Order> = [] }
+  // This is README.md's number, written out again so that a slip in `max_orders` is caught.
   claim @orders.size <= 250
   claim every j, later in @orders {
     every i in 0..j { @orders[i].terms.name != later.terms.name }

@@ -109,12 +109,12 @@ pub fn Chain.expose(edit self, temperature: Temperature) {
     panel == Panel { ..old @panels[i], exposure: panel.exposure }
   }
 
-  moves = @moves
+  // `position_of` reads the whole chain, so it can't be called while a panel is being edited.
   for edit panel in @panels {
-    panel.exposure.add_second(zone_at(moves - panel.hook), temperature)
+    panel.exposure.add_second(zone_at(@moves - panel.hook), temperature)
   }
 
-  @history = proof_only(@history + [Second { moves, temperature }])
+  @history = proof_only(@history + [Second { moves: @moves, temperature }])
 }
 
 // Moves every hook one position on, and returns the panel that comes off, if there is one.
@@ -141,16 +141,16 @@ pub fn Chain.advance(edit self) -> Panel? {
     @booth.color == old @booth.color and @booth.empty_hooks == old @booth.empty_hooks + 1
   }
 
+  // The chain breaks its claims from here until the move is over, so `position_of` can't be called.
   @moves += 1
-  moves = @moves
-  if @panels.first_where(panel => moves - panel.hook == booth_position) is some(entering) {
+  if @panels.first_where(panel => @moves - panel.hook == booth_position) is some(entering) {
     @booth.spray(entering.color)
   } else {
     @booth.pass_empty_hook()
   }
 
   first = @panels.first() else return none
-  if moves - first.hook < unloading_position { return none }
+  if @moves - first.hook < unloading_position { return none }
   @finished += 1
   @panels.remove(0)
 }

@@ -80,12 +80,10 @@ pub spec fn Panel.counts_as_ruined_at(self, position: Int) -> Bool {
 
 // Judges a panel that has come off the line. It's good if this is empty.
 pub fn Panel.defects(self) -> List<Defect> {
-  spec is_underbaked = 10 * @exposure.heat < 9 * full_bake
-  spec is_overbaked = 100 * @exposure.heat >= @color.overbaked_at * full_bake
-
-  // **Judging.** Every reason is given, and the bake is judged on the exact heat.
-  claim every defect: Defect { result.has(defect) == @has_defect(defect) }
-  claim result.has(:underbaked) == is_underbaked and result.has(:overbaked) == is_overbaked
+  // **Judging.** Every reason is given, by README.md's limits, and the bake is judged on the exact
+  // heat.
+  claim result.has(:underbaked) == (10 * @exposure.heat < 9 * full_bake)
+    and result.has(:overbaked) == (100 * @exposure.heat >= @color.overbaked_at * full_bake)
   claim result.has(:dirty) == (@exposure.wash < 50)
     and result.has(:etched) == (@exposure.wash > 600)
     and result.has(:wet) == (@exposure.dryer < 80)

@@ -4,6 +4,7 @@ import ./line { Report }
 import ./refusal { Refusal }
 
 // This is more than the longest run can finish, so a caller can always read that run's reports.
+// The claims below write out README.md's 20,000 again, so that a slip in this number is caught.
 const max_reports = 20_000
 
 pub type Results {

@@ -22,7 +22,9 @@ const base_options: listener.Options = listener.Options {
   limits: tasks.Limits { cpu: :per_slice(10s), memory: 16 << 20 },
 }
 
-// Unless it's given a number, a full listener still lets in a few callers from new addresses.
+// The number of callers has to be exact. Unless it's given one, a full listener still lets in a few
+// more from new addresses. No memory is set aside for those, so their trials could get a caller
+// dropped that the server had already taken.
 pub fn options() -> listener.Options {
   listener.Options { ..base_options, max_connections: base_options.effective_max_connections() }
 }
