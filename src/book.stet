@@ -39,7 +39,7 @@ pub spec fn Book.has_only_added_since(self, start: Book, terms: Terms, moves: Si
 }
 
 pub spec fn Book.has_only_moved_since(self, start: Book, name: Str, place: Place) -> Bool {
-  from = start.orders.find_where(order => order.terms.name.value == name) else return false
+  from = start.orders.find_where(order => order.is_named(name)) else return false
   to = min(place, start.orders.size) - 1
   @orders.get(to) == start.orders[from] and @orders.without(to) == start.orders.without(from)
 }
@@ -47,7 +47,7 @@ pub spec fn Book.has_only_moved_since(self, start: Book, name: Str, place: Place
 pub spec fn Book.has_only_resized_since(self, start: Book, name: Str, count: OrderCount) -> Bool {
   @orders.size == start.orders.size and every i, order in start.orders {
     @orders[i]
-      == if order.terms.name.value == name {
+      == if order.is_named(name) {
         Order {
           ..order,
           terms: Terms { ..order.terms, count },
@@ -61,8 +61,7 @@ pub spec fn Book.has_only_resized_since(self, start: Book, name: Str, count: Ord
 
 pub spec fn Book.has_only_canceled_since(self, start: Book, name: Str) -> Bool {
   @orders.size == start.orders.size and every i, order in start.orders {
-    @orders[i]
-      == if order.terms.name.value == name { Order { ..order, state: :canceled } } else { order }
+    @orders[i] == if order.is_named(name) { Order { ..order, state: :canceled } } else { order }
   }
 }
 
@@ -86,19 +85,12 @@ pub spec fn Book.has_only_counted_since(self, start: Book) -> Bool {
   }
 }
 
-pub spec fn Book.has(self, name: Str) -> Bool {
-  @orders.any(order => order.terms.name.value == name)
-}
-
-pub spec fn Book.has_open(self, name: Str) -> Bool {
-  @orders.any(order => order.terms.name.value == name and order.state is :open)
-}
-
+// Claims find an order by `named`, and code by `index_of`, so that a slip in either is caught.
 pub spec fn Book.named(self, name: Str) -> Order? {
-  @orders.first_where(order => order.terms.name.value == name)
+  @orders.first_where(order => order.is_named(name))
 }
 
-fn Book.index_of(self, name: Str) -> Size? {
+pub fn Book.index_of(self, name: Str) -> Size? {
   @orders.find_where(order => order.terms.name.value == name)
 }
 
@@ -123,19 +115,12 @@ pub fn Book.move(edit self, name: Str, place: Place) -> Int fails Refusal {
   to + 1
 }
 
-// Gives an open order a new count, and returns how many of its panels now wait. `ruined` is how
-// many of its hanging panels are ruined.
-pub fn Book.resize(edit self, name: Str, count: OrderCount, ruined: Size) -> Int fails Refusal {
-  claim if succeeds { @has_only_resized_since(old self, name, count) }
+// Gives an open order a new count, and returns how many of its panels now wait.
+pub fn Book.set_count(edit self, index: Size, count: OrderCount) -> Int {
+  proved require index < @orders.size
+  proved require @orders[index].state is :open and @orders[index].good <= count
 
-  index = @index_of(name) else fail Refusal.no_such_order
   edit order = @orders[index]
-  if order.state is not :open { fail Refusal.order_closed }
-
-  // A hanging panel can't be taken back, and may yet come off good unless it's ruined.
-  least = order.good + order.hanging - ruined
-  if count < least { fail Refusal.count_too_low(least) }
-
   order.terms.count = count
   if order.good == count { order.state = :done }
   order.waiting()

@@ -1,5 +1,5 @@
 // The requests that change a plant. Each returns its reply.
-import ./line { least_count }
+import ./line { Line }
 import ./plant { Plant }
 import ./protocol { Command }
 import ./refusal { Refusal }
@@ -9,20 +9,7 @@ pub fn carry_out(edit plant: Plant, command: Command) -> Text fails Refusal {
   spec was = old plant.line
 
   // A request is only refused for these reasons, and then nothing changes.
-  claim match command {
-    :load(count, _) if was.waiting.size + count > 20_000 => fails Refusal.queue_full
-    :finish if was.is_stopped => fails Refusal.chain_stopped
-    :order(terms) if was.book.has(terms.name.value) => fails Refusal.name_taken
-    :order(_) if was.book.orders.size == 250 => fails Refusal.book_full
-    :move(name, _) | :resize(name, _) | :cancel(name) if not was.book.has(name) =>
-      fails Refusal.no_such_order
-    :resize(name, _) | :cancel(name) if not was.book.has_open(name) => fails Refusal.order_closed
-    :resize(name, count)
-      if was.book.named(name) is some(order) and count < least_count(was.chain, order) =>
-        fails Refusal.count_too_low(least) and least == least_count(was.chain, order)
-    else => succeeds
-  }
-
+  claim if refusal_for(command, was) is some(refusal) { fails refusal } else { succeeds }
   claim if fails { identical(plant, old plant) }
 
   // Each request does its own job, and nothing else.
@@ -87,11 +74,6 @@ pub fn carry_out(edit plant: Plant, command: Command) -> Text fails Refusal {
     }
   }
 
-  // Names are unique, so the order that a name finds is the one that's open.
-  prove if command is :resize(name, _) and was.book.named(name) is some(order) {
-    was.book.has(name) and was.book.has_open(name) == (order.state is :open)
-  }
-
   match command {
     :load(count, color) => {
       first = plant.load(count, color)
@@ -105,13 +87,7 @@ pub fn carry_out(edit plant: Plant, command: Command) -> Text fails Refusal {
     :finish => return describe_run(plant.finish(), plant)
     :order(terms) => return "OK place={plant.add_order(terms)}\n"
     :move(name, place) => return "OK place={plant.move_order(name, place)}\n"
-    :resize(name, count) => {
-      waiting = plant.resize_order(name, count)
-
-      // Without this step, the claim about the book takes a long search.
-      prove plant.line.book.has_only_resized_since(was.book, name, count)
-      return "OK waiting={waiting}\n"
-    }
+    :resize(name, count) => return "OK waiting={plant.resize_order(name, count)}\n"
     :cancel(name) => return "OK dropped={plant.cancel_order(name)}\n"
     :purge => return "OK purged={plant.purge_orders()}\n"
   }
@@ -122,4 +98,21 @@ pub fn carry_out(edit plant: Plant, command: Command) -> Text fails Refusal {
 fn describe_run(tally: Tally, plant: Plant) -> Text {
   Tally { good, spoiled } = tally
   "OK time={plant.line.clock} good={good} spoiled={spoiled} left={plant.line.panels_left()}\n"
+}
+
+// Why a command has to be refused, if it does.
+spec fn refusal_for(command: Command, line: Line) -> Refusal? {
+  match command {
+    :load(count, _) => if line.waiting.size + count > 20_000 { :queue_full } else { none }
+    :finish => if line.is_stopped { :chain_stopped } else { none }
+    :order(terms) if line.book.named(terms.name.value) is not none => :name_taken
+    :order(_) => if line.book.orders.size == 250 { :book_full } else { none }
+    :move(name, _) => if line.book.named(name) is none { :no_such_order } else { none }
+    :resize(name, count) => line.resize_refusal(name, count)
+    :cancel(name) => {
+      order = line.book.named(name) else return :no_such_order
+      if order.state is :open { none } else { :order_closed }
+    }
+    :speed(_) | :heat(_) | :stop | :start | :run(_) | :purge => none
+  }
 }

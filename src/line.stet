@@ -106,7 +106,7 @@ spec fn is_true_report(chain: Chain, report: Report) -> Bool {
 }
 
 // An order's good panels, and its hanging ones that aren't ruined.
-pub spec fn least_count(chain: Chain, order: Order) -> Int {
+spec fn least_count(chain: Chain, order: Order) -> Int {
   order.good + chain.panels.count(panel => {
     order.owns(panel.order, panel.hook) and not panel.counts_as_ruined_at(chain.moves - panel.hook)
   })
@@ -166,16 +166,30 @@ pub fn Line.move_order(edit self, name: Str, place: Place) -> Int fails Refusal 
   @book.move(name, place)
 }
 
+// **Cuts.** Only an open order's good and unruined panels stand in the way of a new count.
+pub spec fn Line.resize_refusal(self, name: Str, count: OrderCount) -> Refusal? {
+  order = @book.named(name) else return :no_such_order
+  if order.state is not :open { return :order_closed }
+  least = least_count(@chain, order)
+  if count < least { :count_too_low(least) } else { none }
+}
+
+// Gives an open order a new count, and returns how many of its panels now wait.
 pub fn Line.resize_order(edit self, name: Str, count: OrderCount) -> Int fails Refusal {
-  // **Cuts.** Only an open order's good and unruined panels stand in the way.
-  claim if (old @book).has_open(name) and (old @book).named(name) is some(order) {
-    spec lowest = least_count(@chain, order)
-    if count < lowest { fails Refusal.count_too_low(least) and least == lowest } else { succeeds }
+  claim if (old self).resize_refusal(name, count) is some(refusal) {
+    fails refusal
   } else {
-    fails
+    succeeds and @book.has_only_resized_since(old @book, name, count)
   }
 
-  @book.resize(name, count, @chain.ruined_for(name))
+  index = @book.index_of(name) else fail Refusal.no_such_order
+  order = @book.orders[index]
+  if order.state is not :open { fail Refusal.order_closed }
+
+  // A hanging panel can't be taken back, and may yet come off good unless it's ruined.
+  least = order.good + order.hanging - @chain.ruined_for(name)
+  if count < least { fail Refusal.count_too_low(least) }
+  @book.set_count(index, count)
 }
 
 pub fn Line.cancel_order(edit self, name: Str) -> Int fails Refusal { @book.cancel(name) }

@@ -26,6 +26,8 @@ pub data Order {
   taken_at: ProofOnly<Size>,
 }
 
+pub spec fn Order.is_named(self, name: Str) -> Bool { @terms.name.value == name }
+
 // Whether a hook that was meant for an order of that name was meant for this one.
 pub spec fn Order.owns(self, name: Frozen<OrderName>?, hook: Int) -> Bool {
   name == @terms.name and hook > @taken_at
