@@ -7,8 +7,8 @@ import ./order { Order, OrderName }
 pub spec data NextPanel { color: Color, order: Frozen<OrderName>? }
 
 // Panels from LOAD go first, and then those of the first order that's short of panels.
-pub spec fn next_panel(loaded: Deque<Color>, book: Book) -> NextPanel? {
-  if loaded.first() is some(color) { return NextPanel { color, order: none } }
+pub spec fn next_panel(queue: Deque<Color>, book: Book) -> NextPanel? {
+  if queue.first() is some(color) { return NextPanel { color, order: none } }
   order = try book.orders.first_where(order => is_short(order))
   NextPanel { color: order.terms.color, order: order.terms.name }
 }

@@ -9,12 +9,12 @@ import ./oven { Oven, Temperature, seconds_per_degree }
 import ./panel { Panel }
 import ./refusal { Refusal }
 
-pub const max_waiting = 20_000
+pub const max_queued = 20_000
 pub const max_run_seconds = 24 * 60 * 60
 const max_run_moves = 24 * 60 * 10  // a day at top speed
 
 pub type Speed = Int where 1 <= it <= 10  // hooks a minute
-pub type PanelCount = Int where 1 <= it <= max_waiting
+pub type PanelCount = Int where 1 <= it <= max_queued
 pub type RunSeconds = Int where 1 <= it <= max_run_seconds
 
 // A panel that has come off the line, and the time when it did.
@@ -30,12 +30,12 @@ pub type Line {
   pub readonly travel: Travel = 0,
   pub readonly oven: Oven = Oven.new(),
   pub readonly chain: Chain = Chain.new(),
-  pub readonly waiting: Deque<Color> = Deque(),  // from LOAD, and ahead of every order
+  pub readonly queue: Deque<Color> = Deque(),  // LOAD's panels, which go before any order's
   pub readonly book: Book = Book.new(),
   pub readonly gap_hooks: Size = 0,  // how many hooks a waiting panel has had to let pass
   // The color of every panel that has a number, in order. A panel from LOAD gets its number at
   // once, and an order's when it's hung.
-  pub readonly loaded: ProofOnly<List<Color>> = proof_only([]),
+  pub readonly numbered: ProofOnly<List<Color>> = proof_only([]),
   // The hook of every panel that was ever hung, in order.
   pub readonly hooks: ProofOnly<List<Int>> = proof_only([]),
   // The report on every panel that has ever come off, in order.
@@ -43,19 +43,19 @@ pub type Line {
   // What `fill_hook` did with every hook that has ever arrived, in order.
   pub readonly arrivals: ProofOnly<List<Arrival>> = proof_only([]),
 }
-  claim @waiting.size <= max_waiting
+  claim @queue.size <= max_queued
   // No second passes without acting on the panels.
   claim @chain.history.size == @clock
-  // No panel is lost or made up, and each has the color that it was loaded for.
-  claim @loaded.size == @chain.finished + @chain.panels.size + @waiting.size
-  claim every i, panel in @chain.panels { panel.color == @loaded[@chain.finished + i] }
-  claim every i in 0..@waiting.size {
-    @waiting[i] == @loaded[@chain.finished + @chain.panels.size + i]
+  // No panel is lost or made up, and each has the color that it was loaded or ordered in.
+  claim @numbered.size == @chain.finished + @chain.panels.size + @queue.size
+  claim every i, panel in @chain.panels { panel.color == @numbered[@chain.finished + i] }
+  claim every i in 0..@queue.size {
+    @queue[i] == @numbered[@chain.finished + @chain.panels.size + i]
   }
   // Each panel that has come off has one report, which stays true however long the line runs.
   claim @reported.size == @chain.finished
   claim every i, report in @reported {
-    report.panel.number == i + 1 and report.panel.color == @loaded[i]
+    report.panel.number == i + 1 and report.panel.color == @numbered[i]
   }
   claim every report in @reported { is_true_report(@chain, report) }
   // A panel keeps the hook that it was hung on.
@@ -134,22 +134,22 @@ pub spec fn Line.with_heat(self, target: Temperature) -> Line {
 
 // Nothing has happened since `start`, but that panels of these colors have joined the queue.
 pub spec fn Line.has_only_loaded_since(self, start: Line, colors: [Color]) -> Bool {
-  @loaded == start.loaded + colors
-    and identical(self, Line { ..start, waiting: @waiting, loaded: @loaded })
+  @numbered == start.numbered + colors
+    and identical(self, Line { ..start, queue: @queue, numbered: @numbered })
 }
 
 // Puts panels at the back of the queue, and returns the number that the first of them will have.
 pub fn Line.load(edit self, count: PanelCount, color: Color) -> Int fails Refusal {
-  claim succeeds == (old @waiting.size + count <= max_waiting)
+  claim succeeds == (old @queue.size + count <= max_queued)
   claim if fails { identical(self, old self) }
   claim if succeeds {
-    result == old @loaded.size + 1 and @loaded == old @loaded + List.filled(count, color)
+    result == old @numbered.size + 1 and @numbered == old @numbered + List.filled(count, color)
   }
 
-  if @waiting.size + count > max_waiting { fail Refusal.queue_full }
-  first = @chain.hung() + @waiting.size + 1
-  for _ in 0..count { @waiting.push_back(color) }
-  @loaded = proof_only(@loaded + List.filled(count, color))
+  if @queue.size + count > max_queued { fail Refusal.queue_full }
+  first = @chain.hung() + @queue.size + 1
+  for _ in 0..count { @queue.push_back(color) }
+  @numbered = proof_only(@numbered + List.filled(count, color))
   first
 }
 
@@ -197,10 +197,10 @@ pub fn Line.cancel_order(edit self, name: Str) -> Int fails Refusal { @book.canc
 pub fn Line.purge_orders(edit self) -> Int { @book.purge() }
 
 // **Order.** Each panel that came off after the first `earlier` ones is reported once, in its turn
-// and in the color that it was loaded for.
+// and in the color that it was loaded or ordered in.
 spec fn Line.reports_in_order(self, reports: [Report], earlier: Size) -> Bool {
   reports.size == @chain.finished - earlier and every i, report in reports {
-    report.panel.number == earlier + i + 1 and @loaded.get(earlier + i) == report.panel.color
+    report.panel.number == earlier + i + 1 and @numbered.get(earlier + i) == report.panel.color
   }
 }
 
@@ -219,16 +219,16 @@ spec fn Line.distance_at(self, time: Int) -> Int {
 // The first hook to arrive after `start` that's far enough behind the panel before this one.
 spec fn Line.first_usable_hook(self, start: Line, index: Int) -> Int {
   next = start.chain.moves + 1
-  if not (0 < index <= @hooks.size and index < @loaded.size) { return next }
-  max(next, @hooks[index - 1] + cleaning_hooks(@loaded[index - 1], @loaded[index]) + 1)
+  if not (0 < index <= @hooks.size and index < @numbered.size) { return next }
+  max(next, @hooks[index - 1] + cleaning_hooks(@numbered[index - 1], @numbered[index]) + 1)
 }
 
 // **Gaps.** Since `start`, each panel from LOAD has taken the first hook that it could, and none is
 // still waiting after its hook has come.
 spec fn Line.has_wasted_no_hook_since(self, start: Line) -> Bool {
   start.hooks.is_prefix_of(@hooks)
-    and (@waiting.is_empty() or @chain.moves < @first_usable_hook(start, @hooks.size))
-    and every i in start.hooks.size..min(@hooks.size, start.loaded.size) {
+    and (@queue.is_empty() or @chain.moves < @first_usable_hook(start, @hooks.size))
+    and every i in start.hooks.size..min(@hooks.size, start.numbered.size) {
       @hooks[i] == @first_usable_hook(start, i)
     }
 }
@@ -236,21 +236,21 @@ spec fn Line.has_wasted_no_hook_since(self, start: Line) -> Bool {
 // How many hooks have arrived since `start` while a panel from LOAD was waiting, and weren't given
 // one.
 spec fn Line.gaps_since(self, start: Line) -> Int {
-  if start.waiting.is_empty() { return 0 }
-  last_wanted = if @waiting.is_empty() {
-    @hooks.get(start.loaded.size - 1) else 0
+  if start.queue.is_empty() { return 0 }
+  last_wanted = if @queue.is_empty() {
+    @hooks.get(start.numbered.size - 1) else 0
   } else {
     @chain.moves
   }
 
-  last_wanted - start.chain.moves - (start.waiting.size - @waiting.size)
+  last_wanted - start.chain.moves - (start.queue.size - @queue.size)
 }
 
 // Since `start`, LOAD's panels have been hung as fast as cleaning allows. Any other panel that has
 // been given a number was hung after them, and any other gap has counted for an order.
 spec fn Line.has_hung_in_turn_since(self, start: Line) -> Bool {
-  start.loaded.is_prefix_of(@loaded)
-    and @loaded.size == max(start.loaded.size, @hooks.size)
+  start.numbered.is_prefix_of(@numbered)
+    and @numbered.size == max(start.numbered.size, @hooks.size)
     and @has_wasted_no_hook_since(start)
     and @gap_hooks - start.gap_hooks
       == @gaps_since(start) + @book.gap_hooks() - start.book.gap_hooks()
@@ -309,7 +309,7 @@ pub fn Line.run(edit self, seconds: RunSeconds) -> List<Report> {
   claim if result.is_empty() { @panels_left() == old @panels_left() }
 
   // **Stops.** A stopped chain moves nothing, and a running one keeps exactly to its speed.
-  claim if old @is_stopped { result.is_empty() and @waiting == old @waiting }
+  claim if old @is_stopped { result.is_empty() and @queue == old @queue }
   claim 60 * @chain.moves + @travel
     == old (60 * @chain.moves + @travel) + if old @is_stopped { 0 } else { seconds * old @speed }
 
@@ -328,7 +328,7 @@ pub fn Line.run(edit self, seconds: RunSeconds) -> List<Report> {
 }
 
 // How many panels wait to be hung, from LOAD and for orders.
-pub fn Line.panels_waiting(self) -> Int { @waiting.size + @book.waiting() }
+pub fn Line.panels_waiting(self) -> Int { @queue.size + @book.waiting() }
 
 // How many panels are waiting or hanging.
 pub fn Line.panels_left(self) -> Int { @panels_waiting() + @chain.panels.size }
@@ -382,7 +382,7 @@ fn Line.tick(edit self) -> Report? {
   claim @has_offered_every_hook_since(old self)
   claim @has_hung_in_turn_since(old self)
   claim @book.has_only_counted_since(old @book)
-  claim if old @is_stopped { @waiting == old @waiting }
+  claim if old @is_stopped { @queue == old @queue }
   claim if result is some(report) {
     @reported == old @reported + [report]
       and report.time == @clock
@@ -397,7 +397,7 @@ fn Line.tick(edit self) -> Report? {
   claim if result is some(report) { is_true_report(@chain, report) }
 
   // **Gaps.** The next panel takes the first hook that's far enough behind the one before it.
-  claim if @chain.moves > old @chain.moves and next_panel(@waiting, @book) is some(next) {
+  claim if @chain.moves > old @chain.moves and next_panel(@queue, @book) is some(next) {
     not @chain.can_hang(next.color)
   }
 
@@ -443,7 +443,7 @@ fn Line.move_chain(edit self) -> Report? {
 fn Line.fill_hook(edit self) {
   proved require every order in @book.orders { order.taken_at < @chain.moves }
 
-  spec next = next_panel(old @waiting, old @book)
+  spec next = next_panel(old @queue, old @book)
   spec is_taken = next is some(wanted) and (old @chain).can_hang(wanted.color)
 
   // **Hanging.** The hook takes the next panel if cleaning allows, and never any other.
@@ -464,25 +464,25 @@ fn Line.fill_hook(edit self) {
   claim @arrivals == old @arrivals + [Arrival { hook: @chain.moves, next, is_taken }]
 
   // The rest is what `tick` needs.
-  claim if next_panel(@waiting, @book) is some(wanted) { not @chain.can_hang(wanted.color) }
+  claim if next_panel(@queue, @book) is some(wanted) { not @chain.can_hang(wanted.color) }
   claim @gap_hooks == old @gap_hooks + Int(@panels_waiting() > 0 and @hooks == old @hooks)
   claim @panels_left() == old @panels_left()
   claim @book.has_only_counted_since(old @book)
   claim @hooks == old @hooks or @hooks == old @hooks + [@chain.moves]
-  claim if old @waiting.first() is some(color) {
-    @loaded == old @loaded
+  claim if old @queue.first() is some(color) {
+    @numbered == old @numbered
       and identical(@book, old @book)
       and (@hooks.size > old @hooks.size) == (old @chain).can_hang(color)
   } else {
-    @waiting.is_empty()
-      and (old @loaded).is_prefix_of(@loaded)
+    @queue.is_empty()
+      and (old @numbered).is_prefix_of(@numbered)
       and @gap_hooks - old @gap_hooks == @book.gap_hooks() - old @book.gap_hooks()
   }
 
   @arrivals = proof_only(@arrivals + [Arrival { hook: @chain.moves, next, is_taken }])
-  if @waiting.first() is some(color) {
+  if @queue.first() is some(color) {
     if @chain.try_hang(color) {
-      @waiting.pop_front()
+      @queue.pop_front()
       @hooks = proof_only(@hooks + [@chain.moves])
     } else {
       @gap_hooks += 1
@@ -491,7 +491,7 @@ fn Line.fill_hook(edit self) {
     Terms { name, color, .. } = @book.orders[index].terms
     if @chain.try_hang(color, name) {
       @book.count_hung(index)
-      @loaded = proof_only(@loaded + [color])
+      @numbered = proof_only(@numbered + [color])
       @hooks = proof_only(@hooks + [@chain.moves])
     } else {
       @book.count_gap(index)

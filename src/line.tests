@@ -27,9 +27,9 @@ test "only hooks that leave empty while a panel waits are a cost" {
 
 test "a load that doesn't fit is refused whole" {
   var line = Line.new()
-  expect line.load(max_waiting - 1, :red) == 1
+  expect line.load(max_queued - 1, :red) == 1
   expect line.load(2, :red) fails :queue_full
-  expect line.load(1, :red) == max_waiting
+  expect line.load(1, :red) == max_queued
 }
 
 // Panel 1 is about to come off, and panel n is at position 80 - n.

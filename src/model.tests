@@ -32,7 +32,7 @@ pub type Model {
   pub speed: Int = 4,
   pub target: Int = 180,
   pub is_stopped: Bool = false,
-  pub readonly loaded: Int = 0,  // how many panels have a number
+  pub readonly numbered: Int = 0,  // how many panels have a number
   is_trial: Bool = false,
   reports: List<Text> = [],
   forgotten: Int = 0,  // how many of the reports came before this trial
@@ -54,13 +54,13 @@ pub fn Model.new() -> Model { Model {} }
 pub fn Model.for_trial(self) -> Model { Model { ..self, is_trial: true, forgotten: @reports.size } }
 
 pub fn Model.load(edit self, count: Int, color: ColorIndex) -> Text {
-  first = @loaded + 1
+  first = @numbered + 1
   for _ in 0..count {
-    @loaded += 1
-    @queue.push(ModelPanel { number: @loaded, color })
+    @numbered += 1
+    @queue.push(ModelPanel { number: @numbered, color })
   }
 
-  "OK first={first} last={@loaded}\n"
+  "OK first={first} last={@numbered}\n"
 }
 
 pub fn Model.order(edit self, name: Str, count: Int, color: ColorIndex, due: Int) -> Text {
@@ -142,7 +142,7 @@ pub fn Model.finish(edit self) -> Text {
   if @is_stopped { return "ERR chain_stopped\n" }
   earlier = @reports.size
   deadline = @time + 86_400
-  while (@reports.size < @loaded or @waiting() > 0) and @time < deadline { @pass_second() }
+  while (@reports.size < @numbered or @waiting() > 0) and @time < deadline { @pass_second() }
   @summary_after(earlier)
 }
 
@@ -185,7 +185,7 @@ fn Model.move_chain(edit self) {
       @last_hung = next.color
       @empty_since_hung = 0
       @hooks[0] = next
-      if next.order is none { _ = @queue.remove(0) } else { @loaded += 1 }
+      if next.order is none { _ = @queue.remove(0) } else { @numbered += 1 }
       return
     }
 
@@ -211,7 +211,7 @@ fn Model.next_panel(self) -> ModelPanel? {
   if not @queue.is_empty() { return @queue[0] }
   for id in @book {
     if @waiting_for(id) > 0 {
-      return ModelPanel { number: @loaded + 1, color: @orders[id].color, order: id }
+      return ModelPanel { number: @numbered + 1, color: @orders[id].color, order: id }
     }
   }
 

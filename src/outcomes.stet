@@ -9,7 +9,7 @@ import ./results { count_spoiled }
 // Why a command has to be refused, if it does.
 pub spec fn refusal_for(command: Command, was: Line) -> Refusal? {
   match command {
-    :load(count, _) => if was.waiting.size + count > 20_000 { :queue_full } else { none }
+    :load(count, _) => if was.queue.size + count > 20_000 { :queue_full } else { none }
     :finish => if was.is_stopped { :chain_stopped } else { none }
     :order(terms) if was.book.named(terms.name.value) is not none => :name_taken
     :order(_) => if was.book.orders.size == 250 { :book_full } else { none }
@@ -58,9 +58,9 @@ spec fn new_reports(was: Line, line: Line) -> [Report] {
 pub spec fn is_true_reply(reply: Str, command: Command, was: Line, line: Line) -> Bool {
   reports = new_reports(was, line)
   spoiled = count_spoiled(reports)
-  left = line.loaded.size - line.reported.size + line.book.waiting()
+  left = line.numbered.size - line.reported.size + line.book.waiting()
   match command {
-    :load(_, _) => reply == "OK first={was.loaded.size + 1} last={line.loaded.size}\n"
+    :load(_, _) => reply == "OK first={was.numbered.size + 1} last={line.numbered.size}\n"
     :run(_) | :finish =>
       reply == "OK time={line.clock} good={reports.size - spoiled} spoiled={spoiled} left={left}\n"
     :speed(_) | :heat(_) | :stop | :start => reply == "OK\n"

@@ -15,11 +15,11 @@ pub fn answer(plant: Plant, query: Query) -> Text fails Refusal {
   spec line = plant.line
   spec oldest = plant.results.forgotten + 1
 
-  // Only a report that's no longer kept, or a panel that was never loaded, is refused.
+  // Only a report that's no longer kept, or a number that no panel has, is refused.
   claim match query {
     :panel(number) | :results(number) if number < oldest =>
       fails Refusal.forgotten(named) and named == oldest
-    :panel(number) if number > line.loaded.size => fails Refusal.no_such_panel
+    :panel(number) if number > line.numbered.size => fails Refusal.no_such_panel
     else => succeeds
   }
 
@@ -62,7 +62,7 @@ fn status(plant: Plant) -> Text {
 }
 
 fn describe_panel(plant: Plant, number: PanelNumber) -> Text fails Refusal {
-  claim succeeds == (plant.results.forgotten < number <= plant.line.loaded.size)
+  claim succeeds == (plant.results.forgotten < number <= plant.line.numbered.size)
   claim if succeeds { result == replies.panel_row(plant.line, number) }
 
   if plant.results.reports_from(number, 1) is [report] { return describe_report(report) }
@@ -77,7 +77,7 @@ fn describe_panel(plant: Plant, number: PanelNumber) -> Text fails Refusal {
   prove if 0 <= index < line.chain.panels.size { line.chain.panels[index].number == number }
 
   ahead = number - line.chain.hung() - 1
-  color = line.waiting.get(ahead) else fail Refusal.no_such_panel
+  color = line.queue.get(ahead) else fail Refusal.no_such_panel
   "panel={number} color={color.name} state=waiting ahead={ahead}"
 }
 

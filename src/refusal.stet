@@ -3,7 +3,7 @@
 pub type Refusal =
   | queue_full                 // The panels don't all fit in the queue.
   | chain_stopped              // A stopped chain would never finish.
-  | no_such_panel              // No panel with that number has been loaded.
+  | no_such_panel              // No panel has that number yet.
   | forgotten(oldest: Int)     // That report is no longer kept.
   | name_taken                 // An order in the book has that name.
   | book_full                  // The book has no room for another order.

@@ -10,7 +10,7 @@ import ./results { count_spoiled }
 pub spec fn status_reply(plant: Plant) -> [u8] {
   line = plant.line
   spoiled = count_spoiled(line.reported)
-  waiting = line.waiting.size + line.book.orders.sum(order => order.waiting())
+  waiting = line.queue.size + line.book.orders.sum(order => order.waiting())
   "OK line={if plant.is_trial { "trial" } else { "live" }}"
     + " time={line.clock} chain={if line.is_stopped { "stopped" } else { "running" }}"
     + " speed={line.speed} heat={line.oven.target} temperature={line.oven.temperature}"
@@ -50,14 +50,14 @@ pub spec fn results_reply(line: Line, first: Int) -> [u8] {
   listing_reply(line.reported[start..end].map(report => report_row(report)))
 }
 
-// Describes a panel that has been loaded. It finds the panel by counting, in the order of loading.
+// Describes a panel that has a number. It finds the panel by counting, and not by searching.
 pub spec fn panel_row(line: Line, number: Int) -> [u8] {
   if line.reported.get(number - 1) is some(report) { return report_row(report) }
   if line.chain.panels.get(number - 1 - line.reported.size) is some(panel) {
     return hanging_row(line, panel)
   }
 
-  color = line.loaded.get(number - 1) else return []
+  color = line.numbered.get(number - 1) else return []
   ahead = number - 1 - line.reported.size - line.chain.panels.size
   "panel={number} color={color.name} state=waiting ahead={ahead}"
 }

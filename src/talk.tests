@@ -94,11 +94,11 @@ fn compare(edit trial: Plant?, edit model: Model, step: Step) {
   expect ask(edit trial, "STATUS") == model.status()
   expect ask(edit trial, "CHAIN") == model.chain()
   expect ask(edit trial, "ORDERS") == model.list_orders()
-  for number in 1..=model.loaded + 1 {
+  for number in 1..=model.numbered + 1 {
     expect ask(edit trial, "PANEL {number}") == model.panel(number)
   }
 
-  for first in 1..=model.loaded + 1 by 5 {
+  for first in 1..=model.numbered + 1 by 5 {
     expect ask(edit trial, "RESULTS {first}") == model.results(first)
   }
 }
