@@ -6,7 +6,7 @@ import ./arrival { Arrival, next_panel }
 import ./book { Book, Place }
 import ./chain { Chain, Second, has_true_times, heat_received }
 import ./colors { Color, cleaning_hooks }
-import ./order { Order, OrderCount, Terms }
+import ./order { Order, OrderCount, OrderName, Terms }
 import ./oven { Oven, Temperature, seconds_per_degree }
 import ./panel { Panel }
 import ./refusal { Refusal }
