@@ -2,7 +2,6 @@
 // line/. Nothing here reads a real clock, so the same commands always give the same results.
 part line/orders, line/running, line/hanging, line/run_rules, line/gap_rules
 
-import ./arrival { Arrival, next_panel }
 import ./book { Book, Place }
 import ./chain { Chain, Second, has_true_times, heat_received }
 import ./colors { Color, cleaning_hooks }

@@ -5,7 +5,7 @@ part of line
 pub spec fn Line.has_only_run_since(self, start: Line) -> Bool {
   @has_obeyed_controls_since(start)
     and @has_offered_every_hook_since(start)
-    and @has_hung_in_turn_since(start)
+    and @has_served_queue_first_since(start)
     and @book.has_only_counted_since(start.book)
 }
 

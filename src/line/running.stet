@@ -79,7 +79,7 @@ fn Line.tick(edit self) -> Report? {
   claim @clock == old @clock + 1
   claim @has_obeyed_controls_since(old self)
   claim @has_offered_every_hook_since(old self)
-  claim @has_hung_in_turn_since(old self)
+  claim @has_served_queue_first_since(old self)
   claim @book.has_only_counted_since(old @book)
   claim if old @is_stopped { @queue == old @queue }
   claim if result is some(report) {
