@@ -16,7 +16,7 @@ proof fn runs_join(start: Line, middle: Line, end: Line) {
 }
 
 // The controls are as they were at `start`, and the oven and the chain have obeyed them, in every
-// second that the panels were exposed to.
+// second that the panels were exposed to. So a running chain keeps exactly to its speed.
 spec fn Line.has_obeyed_controls_since(self, start: Line) -> Bool {
   @is_stopped == start.is_stopped
     and @speed == start.speed

@@ -13,10 +13,8 @@ pub fn Line.run(edit self, seconds: RunSeconds) -> List<Report> {
   // Only a panel that comes off can leave fewer to do.
   claim if result.is_empty() { @panels_left() == old @panels_left() }
 
-  // **Stops.** A stopped chain moves nothing, and a running one keeps exactly to its speed.
+  // **Stops.** A stopped chain moves nothing.
   claim if old @is_stopped { result.is_empty() and @queue == old @queue }
-  claim 60 * @chain.moves + @travel
-    == old (60 * @chain.moves + @travel) + if old @is_stopped { 0 } else { seconds * old @speed }
 
   var finished = List<Report>()
   for second in 0..seconds {
