@@ -30,6 +30,10 @@ pub fn Line.resize_order(edit self, name: Str, count: OrderCount) -> Int fails R
     succeeds and @book.has_only_resized_since(old @book, name, count)
   }
 
+  claim if succeeds {
+    @book.named(name) is some(resized) and result == max(count - resized.good - resized.hanging, 0)
+  }
+
   index = @book.index_of(name) else fail Refusal.no_such_order
   order = @book.orders[index]
   if order.state is not :open { fail Refusal.order_closed }
