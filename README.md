@@ -1,5 +1,9 @@
 # Overhead Paint Line
-A TCP server that plays a paint line, so that scheduling software can feel the cost of a color change. Every hook hangs from one chain, which carries panels through washing, spraying and baking. The server leaves gaps for cleaning the booth, follows each panel second by second, and reports it as good or spoiled, with the reasons. It also keeps a book of orders, remakes their spoiled panels, and shows which are late.
+This is a TCP server that plays the paint line of a washing machine factory. It's for production planners, whose scheduling software can try a sequence of orders on it, and see what each color change or stop would cost.
+
+Every hook on the line hangs from one chain, which carries panels through washing, spraying and baking. The server leaves gaps for cleaning the booth, follows each panel second by second, and reports it as good or spoiled, with the reasons. It also keeps a book of orders, remakes their spoiled panels, and shows which are late.
+
+Build it and start it, on a machine that can give it 48 MB or more:
 
     stet build
     tmp/main --listen 127.0.0.1:7070
@@ -7,19 +11,32 @@ A TCP server that plays a paint line, so that scheduling software can feel the c
 Every connection starts on one shared line. That's kept in memory, so a restart begins with an empty line and an empty book. There's no sign-in, so only listen where you trust the callers.
 
 ## Try it
-In another terminal, with bash, paint the same forty panels in two orders:
+In another terminal, connect with bash. This `ask` sends some requests, and prints the reply to the last one:
 
     exec 3<>/dev/tcp/127.0.0.1/7070
     ask() { for request; do echo "$request" >&3; read -r reply <&3; done; echo "$reply"; }
+
+Each example begins with `TRIAL`, which takes a private copy of the shared line. So on a fresh server, you can run them in any order.
+
+**See what a sequence makes late.** With the black doors first, the white lids wait 11 hooks for the booth to be cleaned, and finish 165 seconds late:
+
+    ask TRIAL 'ORDER doors 10 black 1400' 'ORDER lids 10 white 1500' FINISH
+    # OK time=1665 good=20 spoiled=0 left=0
+    ask ORDERS; head -2 <&3
+    # OK lines=2
+    # order=doors color=black count=10 due=1400 state=done waiting=0 hanging=0 good=10 spoiled=0 gap_hooks=0 finished=1350 late=0
+    # order=lids color=white count=10 due=1500 state=done waiting=0 hanging=0 good=10 spoiled=0 gap_hooks=11 finished=1665 late=165
+
+**See what color changes cost.** The same forty panels take 330 seconds longer in four batches than in two:
 
     ask TRIAL 'LOAD 10 black' 'LOAD 10 white' 'LOAD 10 black' 'LOAD 10 white' FINISH
     # OK time=2175 good=40 spoiled=0 left=0
     ask TRIAL 'LOAD 20 white' 'LOAD 20 black' FINISH
     # OK time=1845 good=40 spoiled=0 left=0
 
-Now fill the line, and stop it for five minutes. The panels in the oven and the booth are lost, and those in the dryer aren't:
+**See what a stop spoils.** When a full line stops for five minutes, the panels in the oven and the booth are lost, and those in the dryer aren't:
 
-    ask LIVE 'LOAD 80 white' 'RUN 1200' STOP 'RUN 300' START FINISH
+    ask TRIAL 'LOAD 80 white' 'RUN 1200' STOP 'RUN 300' START FINISH
     # OK time=2700 good=39 spoiled=41 left=0
     ask 'PANEL 30'
     # OK panel=30 color=white state=spoiled reasons=overbaked time=1950 wash=120 dryer=150 booth=15 flash_off=180 oven=900 bake=150
@@ -27,15 +44,6 @@ Now fill the line, and stop it for five minutes. The panels in the oven and the 
     # OK panel=61 color=white state=spoiled reasons=runs time=2415 wash=120 dryer=150 booth=315 flash_off=180 oven=600 bake=100
     ask 'PANEL 65'
     # OK panel=65 color=white state=good time=2475 wash=120 dryer=450 booth=15 flash_off=180 oven=600 bake=100
-
-To see what a sequence makes late, take two orders and list the book:
-
-    ask TRIAL 'ORDER doors 10 black 4100' 'ORDER lids 10 white 4200' FINISH
-    # OK time=4365 good=20 spoiled=0 left=0
-    ask ORDERS; head -2 <&3
-    # OK lines=2
-    # order=doors color=black count=10 due=4100 state=done waiting=0 hanging=0 good=10 spoiled=0 gap_hooks=0 finished=4050 late=0
-    # order=lids color=white count=10 due=4200 state=done waiting=0 hanging=0 good=10 spoiled=0 gap_hooks=11 finished=4365 late=165
 
 ## The protocol
 A request is one line of up to 256 bytes, in either case. The reply is `OK`, with any `name=value` fields, or `ERR word`. A listing is `OK lines=N`, followed by N lines. Times are in seconds on the line's own clock, which only `RUN` and `FINISH` move.
@@ -116,37 +124,30 @@ Whenever the chain moves on by a hook, the next panel is hung at position 0, unl
 | black | 11 | 9 | 7 | 5 | 0 | 200% |
 
 ## What's proved
-These hold for the shared line and for every trial, whatever callers load, order and set.
+A planner can rely on these, on the shared line and in every trial, whatever callers load, order and set.
 
-**The line**
-- A panel never enters the booth until the empty hooks for its change of color have passed. Any change takes at least three. A stop doesn't clean the booth.
-- A hook only stays empty if no panel waits, or the next one needs that gap for cleaning. Otherwise it takes the next panel, chosen as under **Orders** above. `gap_hooks` counts exactly the hooks that panels had to let pass.
-- A stopped chain moves nothing, and a running one keeps exactly to its speed. The oven moves a degree toward its target every 6 seconds, and in no other way.
-- A panel's heat counts every second that it has hung in the oven, moving or stopped. Each second goes by the baking curve above, at the oven's real temperature. Its seconds in each zone, and the time when it came off, are exact too.
-- A panel is good exactly when those times and that heat are all within the limits. A spoiled one is given every reason that applies, and no other.
-- Each panel that comes off has one report, in the order they were numbered and hung, and in the color that it was loaded or ordered in.
+**A color change always costs its cleaning, and no more.** A panel never enters the booth until the empty hooks for its change of color have passed, and a stop doesn't clean the booth. A hook only stays empty if no panel waits, or if the next one needs that gap. `gap_hooks` counts exactly the hooks that waiting panels had to let pass, both in total and for each order.
 
-**The orders**
-- An order's good panels and its unruined hanging ones together never exceed its count. Unless it's canceled, it's done exactly when it has that many good ones.
-- An order's `hanging`, `good` and `spoiled` count exactly the panels that were hung for it, and none from `LOAD` or from an earlier order of the same name. `finished` is when its last good panel came off, and its `gap_hooks` counts exactly the hooks that stayed empty while it was next.
-- Nothing is hung for a done or canceled order, and it never opens again. An order stays in the book while it has a panel hanging.
+**A panel is judged on what really happened to it.** Its heat counts every second that it hung in the oven, moving or stopped, by the baking curve and at the oven's real temperature. Its seconds in each zone are exact too. It's good exactly when all of those are within the limits, and a spoiled one is given every reason that applies, and no other.
 
-**The requests**
-- `LOAD` only adds to the queue, and `SPEED`, `HEAT`, `STOP` and `START` each change only their own control. `RUN` and `FINISH` only let time pass, and `FINISH` ends when the last panel comes off, or after a day. Their replies give the true numbers.
-- `ORDER`, `MOVE`, `RESIZE`, `CANCEL` and `PURGE` do just what the table says to the book, and give the true numbers. They change nothing else, so no hanging panel. `RESIZE` changes one order's count, marks it done if it already has that many good panels, and touches no other order.
-- A refused request changes nothing. With valid arguments, the requests above are refused exactly when the queue or book is full, a name is taken or unknown, `RESIZE` or `CANCEL` names a closed order, a count is below an order's good and unruined panels, or `FINISH` finds the chain stopped. `least` is exactly that number.
-- A report never changes, and is kept until there are 20,000 later ones. A run never pushes out its own reports, but on the shared line, another caller's run can do so before you read them.
-- Between requests, a line holds no reports beyond the latest 20,000. What's proved is the size of the table that keeps them. The server's real use of memory is only tested.
-- `PANEL` describes the panel that was asked for, whether it's waiting, hanging or finished. `RESULTS` and `CHAIN` list the right panels, in order. All three give the figures above, and `STATUS` gives the line's settings and its true totals of good and spoiled panels. `ORDERS` lists the whole book in sequence, with each order's figures.
-- A trial's copy has the whole line, its book and its totals, and none of its reports.
-- Nothing that's done in a trial changes the shared line, and nor does a request that only reads it. A request that changes it does so in one step.
+**The line keeps its sequence and its time.** Each hook is offered to the next panel, chosen as under **Orders** above. Panels come off in the order they were hung, each with one report, and in the color that was asked for. A stopped chain moves nothing, a running one keeps exactly to its speed, and the oven only moves as under **Baking**. `FINISH` ends as the last panel comes off, or after a day.
 
-**Where the proofs stop.** They begin with a request that has been parsed and given to a trial or the shared line. They end with the text of an `OK` reply, or the reason for a refusal, but not the text of its `ERR` line. They're about requests that complete, so they don't rule out a crash, such as from running out of memory or a counter that overflows. They take the cleaning gaps and each color's baking limit from the program's own table, and rely on Stet's `shared_state` to apply each change whole.
+**An order never gets more good panels than its count.** Unless it's canceled, it's done exactly when it has that many, and `finished` is when the last of them came off. Its figures count just the panels that were hung for it. Nothing more is hung for a done or canceled order, and a cut is refused as too low only below an order's good and unruined panels.
 
-**Only tested.** Two callers send generated requests, of every kind but `COLORS`, and each reply is compared with a separate, plain model of the line. That checks what's proved, and also:
-- that each request is parsed as the right one, and is given to the caller's trial or the shared line as it should be
-- that `TRIAL` copies the shared line as it is at that moment
-- the numbers in the table of colors, and the starting settings
-- the order of a panel's reasons, and the names of the zones
+**A request does its own job, or nothing.** One that changes the line or the book does what the table says, in one step, and changes nothing else. With valid arguments, it's refused exactly when one of the errors above applies, and then nothing changes. Nothing that's done in a trial changes the shared line, and nor does a request that only reads it.
 
-Other tests cover a connection keeping its trial from one request to the next, `COLORS`, bad requests and the wording of errors, the ranges of arguments, the limits on a line's length and on silence, remakes without end, callers that act at once, the largest requests, and a full server. That a full server drops no caller for lack of memory is only tested, at four sizes from 48 to 128 MB, with every line as full as it can be.
+**The replies tell the truth.** The reply to a change gives the true numbers, and `STATUS`, `ORDERS`, `PANEL`, `CHAIN` and `RESULTS` give the true figures for what was asked. A report never changes, and a line keeps just its latest 20,000, though a trial starts with none. A run never pushes out its own reports, but on the shared line, another caller's run can do so before you read them.
+
+The proofs begin with a request that has been parsed and given to a trial or the shared line. They end with the text of an `OK` reply, or the reason for a refusal, but not the text of its `ERR` line. They're about requests that complete, so they don't rule out a crash, such as from running out of memory or a counter that overflows. They take the cleaning gaps and each color's baking limit from the program's own table, and rely on Stet's `shared_state` to apply each change whole.
+
+## What's only tested
+**That a request reaches the right line, as the right request.** Two callers send generated requests, of every kind but `COLORS`, and each reply is compared with a separate, plain model of the line. That also checks that `TRIAL` copies the shared line as it is at that moment, the numbers in the table of colors, the starting settings, the names of the zones and the order of a panel's reasons.
+
+**How a connection behaves.** Tests cover a connection keeping its trial, callers that act at once, bad requests and the wording of errors, the ranges of arguments, and the limits on a request's length and on silence. They also cover `COLORS`, remakes without end and the largest requests.
+
+**How much memory the server needs.** That a full server turns the next caller away, and drops none for lack of memory, is tested at four sizes from 48 to 128 MB, with every line as full as it can be.
+
+## Working on it
+`stet prove --thorough` checks the proofs, and `stet test --thorough --scripts` runs all the tests. NOTES.md has the rules that a change has to keep.
+
+A request comes in through src/talk.stet and is parsed in src/protocol.stet. Then src/commands.stet carries it out, or src/queries.stet answers it. What those two are proved to do is written separately, in src/outcomes.stet and src/replies.stet. The line itself is in src/line.stet and src/line/. The tests of whole requests are in src/scenes/, the model is src/model.tests, and the scripts in test/ run the built server.
