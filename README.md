@@ -67,7 +67,7 @@ A request is one line of up to 256 bytes, in either case. The reply is `OK`, wit
 | `CHAIN` | Lists the hanging panels, starting with the next to come off. |
 | `RESULTS number` | Lists up to 250 finished panels, starting with that one. The latest 20,000 are kept. |
 | `COLORS` | Lists the colors, with their baking limits and cleaning gaps. |
-| `TRIAL` | Gives this connection a fresh, private copy of the shared line and its book, without its past results. Its later requests go to the copy. |
+| `TRIAL` | Gives this connection a fresh, private copy of the shared line, with its book and its totals, but without its past results. Its later requests go to the copy. |
 | `LIVE` | Drops the copy, and goes back to the shared line. Closing the connection drops it too. |
 
 `STATUS`'s `waiting` and a run's `left` include the orders' waiting panels. `PANEL`, `CHAIN` and `RESULTS` end the line for an order's panel with `order=name`, even after a purge.
@@ -132,7 +132,7 @@ A planner can rely on these, on the shared line and in every trial, whatever cal
 
 **The line keeps its sequence and its time.** Each hook is offered to the next panel, chosen as under **Orders** above. Panels come off in the order they were hung, each with one report, and in the color that was asked for. A stopped chain moves nothing, a running one keeps exactly to its speed, and the oven only moves as under **Baking**. `FINISH` ends as the last panel comes off, or after a day.
 
-**An order never gets more good panels than its count.** Unless it's canceled, it's done exactly when it has that many, and `finished` is when the last of them came off. Its figures count just the panels that were hung for it. Nothing more is hung for a done or canceled order, and a cut is refused as too low only below an order's good and unruined panels.
+**An order never gets more good panels than its count.** Unless it's canceled, it's done exactly when it has that many, and `finished` is when the last of them came off. Its figures count just the panels that were hung for it. A done or canceled order never opens again, and nothing more is hung for it. A cut is refused as too low only below an order's good and unruined panels.
 
 **A request does its own job, or nothing.** One that changes the line or the book does what the table says, in one step, and changes nothing else. With valid arguments, it's refused exactly when one of the errors above applies, and then nothing changes. Nothing that's done in a trial changes the shared line, and nor does a request that only reads it.
 
